@@ -1,0 +1,19 @@
+# Notes
+
+## Open questions about the spec
+- **What does "evens out" mean?** The spec gives no measure. Here it's the least sum of squared
+  piece weights (the least variance), among the cuttings whose heaviest piece is the lightest
+  possible. Unlike the gap between the heaviest and the lightest, that still evens out the rest when
+  one huge item or one required cut fixes both extremes.
+- **Can a "whole-number weight" be negative?** Here it can be zero, and a negative one is refused.
+- **Is a cut at the very start or end of the list a mistake?** Here it may be required or banned,
+  and has no effect, so that "cut before each book" needs no exception for the first book.
+
+## Rules that must always hold
+1. I get as many pieces as I asked for. None is empty, and in order they join back into my list.
+2. Every cut that I required is made, and none that I banned.
+3. No allowed cutting into that many pieces has a lighter heaviest piece.
+4. Within that heaviest weight, no allowed cutting is more even.
+5. The fewest pieces that I'm told for a limit will do, and no fewer would.
+6. I'm refused only if my input is invalid or my demands can't be met, and I'm told the count, the
+   stretch, the place or the item that's responsible.

@@ -1,0 +1,3 @@
+# balanced
+
+Cuts a weighted list into consecutive pieces so that the heaviest is as light as possible.
