@@ -1,0 +1,19 @@
+// The reasons why a list can't be cut as asked.
+
+pub type Problem =
+  | negative_weight(index: Size, weight: Int)
+  // The weights up to and including this item add up to more than an Int holds.
+  | total_too_large(index: Size)
+  | place_outside_list(place: Int)
+  | required_and_banned(place: Size)
+
+Problem is Shown {
+  fn text(self) -> Text {
+    match self {
+      :negative_weight(index, weight) => "item {index} has the negative weight {weight}"
+      :total_too_large(index) => "the total weight no longer fits in an Int at item {index}"
+      :place_outside_list(place) => "place {place} is outside the list"
+      :required_and_banned(place) => "a cut at place {place} is both required and banned"
+    }
+  }
+}

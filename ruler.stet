@@ -1,0 +1,100 @@
+// A caller's weights and demands, checked and laid out by place. Place p is just before item p, so
+// a list of n items has the places 0 to n.
+import ./problem { Problem }
+import ./terms {
+  are_valid_places, are_valid_weights, is_valid_input, names_bad_input, names_bad_place,
+  names_bad_weight,
+}
+
+pub type Mark = free | required | banned
+
+// For each place, the weight of all the items before it, and whether it may be cut.
+pub type Ruler { pub readonly totals: List<Int>, pub readonly marks: List<Mark> }
+  claim @marks.size == @totals.size and @totals.size >= 1
+  claim @totals[0] == 0
+  claim never_falls(@totals)
+
+  // Every cutting starts and ends at the ends of the list.
+  claim @marks[0] == :required and @marks[@marks.size - 1] == :required
+
+pub fn Ruler.new(weights: [Int], required: [Int], banned: [Int]) -> Ruler fails Problem {
+  claim succeeds == is_valid_input(weights, required, banned)
+  claim if succeeds { result.describes(weights, required, banned) }
+  claim if fails problem { names_bad_input(problem, weights, required, banned) }
+
+  Ruler { totals: running_totals(weights), marks: place_marks(weights.size, required, banned) }
+}
+
+fn running_totals(weights: [Int]) -> List<Int> fails Problem {
+  claim succeeds == are_valid_weights(weights)
+  claim if succeeds { are_totals_of(result, weights) and never_falls(result) }
+  claim if fails problem { names_bad_weight(problem, weights) }
+
+  var totals: List<Int> = [0], total = 0
+  totals.reserve(weights.size)
+  for index, weight in weights {
+    invariant total == totals[index] and are_totals_of(totals, weights[..index])
+    invariant never_falls(totals)
+
+    if weight < 0 { fail :negative_weight(index, weight) }
+    total = total.checked_add(weight) else fail :total_too_large(index)
+    totals.push(total)
+  }
+
+  totals
+}
+
+fn place_marks(size: Size, required: [Int], banned: [Int]) -> List<Mark> fails Problem {
+  claim succeeds == are_valid_places(size, required, banned)
+  claim if succeeds { are_marks_of(result, size, required, banned) }
+  claim if fails problem { names_bad_place(problem, size, required, banned) }
+
+  var marks = List.filled(size + 1, Mark.free)
+  marks[0] = :required
+  marks[size] = :required
+  for at, place in required {
+    invariant are_marks_of(marks, size, required[..at], [])
+
+    if not (0 <= place <= size) { fail :place_outside_list(place) }
+    marks[place] = :required
+  }
+
+  for at, place in banned {
+    invariant are_marks_of(marks, size, required, banned[..at])
+
+    if not (0 <= place <= size) { fail :place_outside_list(place) }
+
+    // Nothing is cut at either end of the list, so a ban there is always met.
+    if place == 0 or place == size { continue }
+    if marks[place] == :required { fail :required_and_banned(place) }
+    marks[place] = :banned
+  }
+
+  marks
+}
+
+pub spec fn Ruler.describes(self, weights: [Int], required: [Int], banned: [Int]) -> Bool {
+  are_totals_of(@totals, weights) and are_marks_of(@marks, weights.size, required, banned)
+}
+
+spec fn are_totals_of(totals: [Int], weights: [Int]) -> Bool {
+  totals.size == weights.size + 1
+    and every place in 0..totals.size { totals[place] == weights[..place].sum() }
+}
+
+spec fn are_marks_of(marks: [Mark], size: Int, required: [Int], banned: [Int]) -> Bool {
+  size >= 0
+    and marks.size == size + 1
+    and marks[0] == :required
+    and marks[size] == :required
+    and every place in 1..size {
+      (marks[place] == :required) == required.has(place)
+        and (marks[place] == :banned) == banned.has(place)
+    }
+}
+
+spec fn never_falls(totals: [Int]) -> Bool {
+  every j in 0..totals.size {
+    every i in 0..j { totals[i] <= totals[j] }
+  }
+}

@@ -1,0 +1,25 @@
+test "each place has the weight before it, and its mark" {
+  ruler = Ruler.new([3, 0, 4, 1], [1], [3])
+  expect ruler.totals == [0, 3, 3, 7, 8]
+  expect ruler.marks == [:required, :required, :free, :banned, :required]
+}
+
+test "places may repeat and come in any order" {
+  ruler = Ruler.new([1, 1, 1, 1, 1], [3, 1, 3], [4, 2, 4])
+  expect ruler.marks == [:required, :required, :banned, :required, :banned, :required]
+}
+
+test "a demand at either end of the list has no effect" {
+  expect Ruler.new([1, 1], [0, 2], [0, 2]).marks == [:required, :free, :required]
+  expect Ruler.new([], [0], [0]).marks == [:required]
+}
+
+test "invalid input is refused, and the item or place is named" {
+  expect Ruler.new([1, -2], [], []) fails :negative_weight(1, -2)
+  expect Ruler.new([Int.max_value(), 0, 1], [], []) fails :total_too_large(2)
+  expect Ruler.new([1, 1, 1], [1, 2], [2]) fails :required_and_banned(2)
+
+  place = each(Int.min_value(), -1, 3, Int.max_value())
+  expect Ruler.new([1, 1], [place], []) fails :place_outside_list(named) and named == place
+  expect Ruler.new([1, 1], [], [place]) fails :place_outside_list(named) and named == place
+}
