@@ -1,6 +1,8 @@
 // The reasons why a list can't be cut as asked.
 
 pub type Problem =
+  // No cut is allowed within items[start..end], and they weigh more than the limit.
+  | stretch_too_heavy(start: Size, end: Size, weight: Int)
   | negative_weight(index: Size, weight: Int)
   // The weights up to and including this item add up to more than an Int holds.
   | total_too_large(index: Size)
@@ -10,6 +12,8 @@ pub type Problem =
 Problem is Shown {
   fn text(self) -> Text {
     match self {
+      :stretch_too_heavy(start, end, weight) =>
+        "items[{start}..{end}] can't be cut apart, and their weight of {weight} is over the limit"
       :negative_weight(index, weight) => "item {index} has the negative weight {weight}"
       :total_too_large(index) => "the total weight no longer fits in an Int at item {index}"
       :place_outside_list(place) => "place {place} is outside the list"

@@ -25,6 +25,13 @@ pub fn Ruler.new(weights: [Int], required: [Int], banned: [Int]) -> Ruler fails 
   Ruler { totals: running_totals(weights), marks: place_marks(weights.size, required, banned) }
 }
 
+// The number of items, which is also the last place.
+pub fn Ruler.end(self) -> Size { @totals.size - 1 }
+
+pub fn Ruler.total(self) -> Int { @totals[@end()] }
+
+pub fn Ruler.weight(self, start: Int, end: Int) -> Int { @totals[end] - @totals[start] }
+
 fn running_totals(weights: [Int]) -> List<Int> fails Problem {
   claim succeeds == are_valid_weights(weights)
   claim if succeeds { are_totals_of(result, weights) and never_falls(result) }
@@ -71,6 +78,27 @@ fn place_marks(size: Size, required: [Int], banned: [Int]) -> List<Mark> fails P
   }
 
   marks
+}
+
+// Whether the bounds run from one end to the other, with an allowed piece between each and the
+// next.
+pub spec fn Ruler.is_cutting(self, bounds: [Int], limit: Int) -> Bool {
+  @is_cutting_to(@totals.size - 1, bounds, limit)
+}
+
+pub spec fn Ruler.is_cutting_to(self, end: Int, bounds: [Int], limit: Int) -> Bool {
+  bounds.size >= 1
+    and bounds[0] == 0
+    and bounds[bounds.size - 1] == end
+    and every i in 1..bounds.size { @is_piece(bounds[i - 1], bounds[i], limit) }
+}
+
+pub spec fn Ruler.is_piece(self, start: Int, end: Int, limit: Int) -> Bool {
+  0 <= start < end < @totals.size
+    and @marks[start] != :banned
+    and @marks[end] != :banned
+    and (every place in start + 1..end { @marks[place] != :required })
+    and @totals[end] - @totals[start] <= limit
 }
 
 pub spec fn Ruler.describes(self, weights: [Int], required: [Int], banned: [Int]) -> Bool {

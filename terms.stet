@@ -2,6 +2,41 @@
 // share nothing with the code.
 import ./problem { Problem }
 
+// A cutting is given by its bounds: 0, the place of each cut in order, and the list's size. So it
+// has one more bound than it has pieces.
+pub spec fn is_allowed(bounds: [Int], size: Int, required: [Int], banned: [Int]) -> Bool {
+  bounds.size >= 1
+    and bounds[0] == 0
+    and bounds[bounds.size - 1] == size
+    and every i in 1..bounds.size {
+      0 <= bounds[i - 1] < bounds[i] <= size
+        and (bounds[i] == size or not banned.has(bounds[i]))
+        and every place in bounds[i - 1] + 1..bounds[i] { not required.has(place) }
+    }
+}
+
+// Whether no piece of the cutting weighs more than the limit.
+pub spec fn is_within(bounds: [Int], weights: [Int], limit: Int) -> Bool {
+  every i in 1..bounds.size {
+    0 <= bounds[i - 1] <= bounds[i] <= weights.size
+      and weights[bounds[i - 1]..bounds[i]].sum() <= limit
+  }
+}
+
+// Whether the problem points at items that can't be cut apart, and that weigh more than the limit.
+pub spec fn names_heavy_stretch(
+  problem: Problem,
+  weights: [Int],
+  banned: [Int],
+  limit: Int,
+) -> Bool {
+  problem is :stretch_too_heavy(start, end, weight)
+    and start < end <= weights.size
+    and (every place in start + 1..end { banned.has(place) })
+    and weight == weights[start..end].sum()
+    and weight > limit
+}
+
 pub spec fn is_valid_input(weights: [Int], required: [Int], banned: [Int]) -> Bool {
   are_valid_weights(weights) and are_valid_places(weights.size, required, banned)
 }

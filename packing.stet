@@ -1,0 +1,67 @@
+// Cuts a list into as few pieces as a weight limit allows.
+import ./problem { Problem }
+import ./ruler { Ruler }
+
+part proofs/packing
+
+// Makes each piece as long as it can be, and returns the bounds of the pieces.
+pub fn pack(ruler: Ruler, limit: Int) -> List<Int> fails Problem {
+  claim if succeeds {
+    ruler.is_cutting(result, limit) and has_fewest(ruler, result, limit)
+  }
+
+  claim if fails problem { is_heavy_stretch(ruler, problem, limit) }
+  claim if fails {
+    every other: List<Int> { not ruler.is_cutting(other, limit) }
+  }
+
+  var bounds: List<Int> = [0]
+  var start: Size = 0   // This is where the open piece starts,
+  var latest: Size = 0  // and this is the latest place that may be cut.
+  for place in 1..ruler.marks.size {
+    invariant ruler.is_cutting_to(start, bounds, limit) and is_greedy(ruler, bounds, limit)
+    invariant start <= latest < place and ruler.marks[latest] != :banned
+    invariant every between in latest + 1..place { ruler.marks[between] == :banned }
+    invariant start == latest
+      or (ruler.is_piece(start, latest, limit) and ruler.marks[latest] == :free)
+
+    if ruler.marks[place] == :banned { continue }
+    if ruler.weight(start, place) > limit {
+      stretch = ruler.weight(latest, place)
+      if stretch > limit {
+        prove every other: List<Int> { not ruler.is_cutting(other, limit) } by {
+          stretch_rules_out(ruler, latest, place, other, limit)
+        }
+
+        fail :stretch_too_heavy(latest, place, stretch)
+      }
+
+      bounds.push(latest)
+      start = latest
+    }
+
+    if ruler.marks[place] == :required {
+      bounds.push(place)
+      start = place
+    }
+
+    latest = place
+  }
+
+  prove has_fewest(ruler, bounds, limit) by { greedy_is_fewest(ruler, bounds, limit) }
+  bounds
+}
+
+pub spec fn has_fewest(ruler: Ruler, bounds: [Int], limit: Int) -> Bool {
+  every other: List<Int> {
+    if ruler.is_cutting(other, limit) { bounds.size <= other.size }
+  }
+}
+
+pub spec fn is_heavy_stretch(ruler: Ruler, problem: Problem, limit: Int) -> Bool {
+  problem is :stretch_too_heavy(start, end, weight)
+    and start < end < ruler.totals.size
+    and (every place in start + 1..end { ruler.marks[place] == :banned })
+    and weight == ruler.totals[end] - ruler.totals[start]
+    and weight > limit
+}
