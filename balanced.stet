@@ -8,11 +8,78 @@ pub module
 import ./packing
 import ./problem
 import ./ruler { Ruler }
-import ./terms { is_allowed, is_valid_input, is_within, names_bad_input, names_heavy_stretch }
+import ./splitting
+import ./terms {
+  is_allowed, is_valid_input, is_within, names_bad_input, names_heavy_stretch,
+  names_impossible_count,
+}
 
 part proofs/balanced
 
 pub type Problem = problem.Problem
+
+// A piece borrows its items from the list that was cut. `start` is the index there of its first.
+pub data Piece<T> { start: Size, items: [T], weight: Int }
+
+// Cuts the items into `count` pieces, so that the heaviest is as light as possible.
+pub fn split<T>(
+  items: [T],
+  count: Int,
+  weight_of: fn(T) -> Int,
+  required: [Int] = [],
+  banned: [Int] = [],
+) -> List<Piece<T>> fails Problem {
+  spec weights = items.map(weight_of)
+
+  claim if succeeds {
+    result.size == count and are_pieces_of(result, items, weights)
+  }
+
+  // Each required cut is made, and no banned one is.
+  claim if succeeds {
+    every place in 1..items.size {
+      if result.any(piece => piece.start == place) {
+        not banned.has(place)
+      } else {
+        not required.has(place)
+      }
+    }
+  }
+
+  // If any allowed cutting into that many pieces keeps some limit, then so does the result.
+  claim every bounds: List<Int> {
+    every limit: Int {
+      if is_valid_input(weights, required, banned)
+          and bounds.size - 1 == count
+          and is_allowed(bounds, items.size, required, banned)
+          and is_within(bounds, weights, limit) {
+        succeeds and every piece in result { piece.weight <= limit }
+      }
+    }
+  }
+
+  claim if succeeds { is_valid_input(weights, required, banned) }
+  claim if fails why {
+    names_bad_input(why, weights, required, banned)
+      or names_impossible_count(why, count, items.size, required, banned)
+  }
+
+  ruler = Ruler.new(items.map(weight_of), required, banned)
+  proof ruler_always_agrees(ruler, weights, required, banned)
+  bounds = splitting.best_cutting(ruler, count)
+  pieces = List.filled_by(count, i => {
+    (start, end) = (bounds[i], bounds[i + 1])
+    Piece { start, items: items[start..end], weight: ruler.weight(start, end) }
+  })
+
+  prove every place in 1..items.size {
+    if required.has(place) { pieces.any(piece => piece.start == place) }
+  } by {
+    prove pieces[bound_index(ruler, bounds, place, 0)].start == place
+  }
+
+  pieces
+}
 
 // Returns the fewest pieces that the items can be cut into, if none may weigh more than the limit.
 pub fn fewest_pieces<T>(
@@ -50,4 +117,17 @@ pub fn fewest_pieces<T>(
   ruler = Ruler.new(items.map(weight_of), required, banned)
   proof ruler_agrees(ruler, weights, required, banned, limit)
   packing.pack(ruler, limit).size - 1
+}
+
+// The pieces follow one another through the whole list, none is empty, and each has the right
+// weight.
+pub spec fn are_pieces_of<T>(pieces: [Piece<T>], items: [T], weights: [Int]) -> Bool {
+  if pieces.is_empty() { return items.is_empty() }
+
+  pieces[0].start == 0 and every i, piece in pieces {
+    end = if i + 1 < pieces.size { pieces[i + 1].start } else { items.size }
+    piece.start < end <= min(items.size, weights.size)
+      and identical(piece.items, items[piece.start..end])
+      and piece.weight == weights[piece.start..end].sum()
+  }
 }

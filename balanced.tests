@@ -38,3 +38,71 @@ test "the fewest pieces are what trying every cutting finds" (entries: Entries, 
     )
   }
 }
+
+// Returns the items of each piece.
+fn cut(weights: [Int], count: Int, required: [Int] = [], banned: [Int] = []) -> List<List<Int>> {
+  split(weights, count, weight => weight, required, banned).map(piece => copy piece.items)
+}
+
+test "the heaviest piece is as light as it can be" {
+  expect cut([1, 2, 3, 4, 5, 6, 7, 8, 9], 3) == [[1, 2, 3, 4, 5], [6, 7], [8, 9]]
+}
+
+test "each piece has its start, its items and its weight" {
+  words: List<Text> = ["a", "rose", "is", "red"]
+  pieces = split(words, 2, word => word.size)
+  expect pieces.map(piece => (piece.start, piece.items.join(" "), piece.weight))
+    == [(0, "a rose", 5), (2, "is red", 5)]
+}
+
+test "required cuts are made, and banned ones aren't" {
+  expect cut([1, 2, 3, 6], 2) == [[1, 2, 3], [6]]
+  expect cut([1, 2, 3, 6], 2, required: [1]) == [[1], [2, 3, 6]]
+  expect cut([1, 2, 3, 6], 2, banned: [3]) == [[1, 2], [3, 6]]
+}
+
+test "a count that can't be met is named, with the nearest that can" {
+  expect cut([1, 1, 1], 4) fails :too_many_pieces(4, 3)
+  expect cut([1, 1, 1], 3, banned: [1, 1]) fails :too_many_pieces(3, 2)
+  expect cut([1, 1, 1], 2, required: [1, 2]) fails :too_few_pieces(2, 3)
+  expect cut([1, 1, 1], 0) fails :too_few_pieces(0, 1)
+  expect cut([1], Int.min_value()) fails :too_few_pieces(_, 1)
+  expect cut([1], Int.max_value()) fails :too_many_pieces(_, 1)
+}
+
+test "an empty list has no pieces" {
+  expect cut([], 0).is_empty()
+  expect cut([], 1) fails :too_many_pieces(1, 0)
+  expect cut([], -1) fails :too_few_pieces(-1, 0)
+}
+
+// Tries every count, from one that's too low to one that's too high.
+fn expect_best_cuttings(given: Case) {
+  cuttings = given.cuttings()
+  counts = cuttings.map(pieces => pieces.size)
+  for count in -1..=given.weights.size + 1 {
+    pieces = cut(given.weights, count, given.required, given.banned) catch problem {
+      expect not counts.has(count)
+      match problem {
+        :too_few_pieces(asked, least) => expect asked == count and counts.min() == least
+        :too_many_pieces(asked, most) => expect asked == count and counts.max() == most
+        else => panic("unexpected problem: {problem}")
+      }
+
+      continue
+    }
+
+    expect pieces.flatten() == given.weights and pieces.all(piece => not piece.is_empty())
+
+    rivals = cuttings.filter(rival => rival.size == count)
+    found = pieces.map(piece => piece.sum())
+    expect rivals.has(found)
+    expect rivals.all(rival => heaviest(found) <= heaviest(rival))
+  }
+}
+
+fn heaviest(weights: [Int]) -> Int { weights.max() else 0 }
+
+test "no cutting is better than the one that's found" (entries: Entries) {
+  expect_best_cuttings(Case.of(entries))
+}

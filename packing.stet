@@ -1,4 +1,4 @@
-// Cuts a list into as few pieces as a weight limit allows.
+// Cuts a list into as few pieces as a weight limit allows, or into as many as it can have.
 import ./problem { Problem }
 import ./ruler { Ruler }
 
@@ -50,6 +50,40 @@ pub fn pack(ruler: Ruler, limit: Int) -> List<Int> fails Problem {
 
   prove has_fewest(ruler, bounds, limit) by { greedy_is_fewest(ruler, bounds, limit) }
   bounds
+}
+
+// Makes every cut that's allowed, and returns the bounds of the pieces.
+pub fn cut_everywhere(ruler: Ruler) -> List<Int> {
+  claim ruler.is_cutting(result, ruler.total())
+  claim is_finest(ruler, result)
+
+  var bounds: List<Int> = [0]
+  for place in 1..ruler.marks.size {
+    invariant bounds.size >= 1 and 0 <= bounds[bounds.size - 1] < place
+    invariant ruler.marks[bounds[bounds.size - 1]] != :banned
+    invariant ruler.is_cutting_to(bounds[bounds.size - 1], bounds, ruler.total())
+    invariant every between in bounds[bounds.size - 1] + 1..place {
+      ruler.marks[between] == :banned
+    }
+
+    invariant skips_only_banned(ruler, bounds)
+
+    if ruler.marks[place] != :banned { bounds.push(place) }
+  }
+
+  proof every_cut_is_finest(ruler, bounds)
+  bounds
+}
+
+// No cutting has more pieces, and it keeps any limit that another cutting keeps.
+pub spec fn is_finest(ruler: Ruler, bounds: [Int]) -> Bool {
+  every other: List<Int> {
+    every limit: Int {
+      if ruler.is_cutting(other, limit) {
+        ruler.is_cutting(bounds, limit) and other.size <= bounds.size
+      }
+    }
+  }
 }
 
 pub spec fn has_fewest(ruler: Ruler, bounds: [Int], limit: Int) -> Bool {

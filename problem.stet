@@ -1,6 +1,10 @@
 // The reasons why a list can't be cut as asked.
 
 pub type Problem =
+  // The list and its required cuts make more pieces than were asked for.
+  | too_few_pieces(asked: Int, least: Size)
+  // Even with every allowed cut made, there are fewer pieces than were asked for.
+  | too_many_pieces(asked: Int, most: Size)
   // No cut is allowed within items[start..end], and they weigh more than the limit.
   | stretch_too_heavy(start: Size, end: Size, weight: Int)
   | negative_weight(index: Size, weight: Int)
@@ -12,6 +16,10 @@ pub type Problem =
 Problem is Shown {
   fn text(self) -> Text {
     match self {
+      :too_few_pieces(asked, least) =>
+        "can't cut the list into {asked.with_noun("piece")}: the fewest possible is {least}"
+      :too_many_pieces(asked, most) =>
+        "can't cut the list into {asked.with_noun("piece")}: the most possible is {most}"
       :stretch_too_heavy(start, end, weight) =>
         "items[{start}..{end}] can't be cut apart, and their weight of {weight} is over the limit"
       :negative_weight(index, weight) => "item {index} has the negative weight {weight}"

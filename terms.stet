@@ -23,6 +23,34 @@ pub spec fn is_within(bounds: [Int], weights: [Int], limit: Int) -> Bool {
   }
 }
 
+// Whether the problem gives the nearest count that's possible, and it isn't the one that was asked
+// for.
+pub spec fn names_impossible_count(
+  problem: Problem,
+  count: Int,
+  size: Int,
+  required: [Int],
+  banned: [Int],
+) -> Bool {
+  match problem {
+    :too_few_pieces(asked, least) => asked == count < least
+      and (any bounds: List<Int> {
+        is_allowed(bounds, size, required, banned) and bounds.size - 1 == least
+      })
+      and every bounds: List<Int> {
+        if is_allowed(bounds, size, required, banned) { bounds.size - 1 >= least }
+      }
+    :too_many_pieces(asked, most) => asked == count > most
+      and (any bounds: List<Int> {
+        is_allowed(bounds, size, required, banned) and bounds.size - 1 == most
+      })
+      and every bounds: List<Int> {
+        if is_allowed(bounds, size, required, banned) { bounds.size - 1 <= most }
+      }
+    else => false
+  }
+}
+
 // Whether the problem points at items that can't be cut apart, and that weigh more than the limit.
 pub spec fn names_heavy_stretch(
   problem: Problem,

@@ -46,3 +46,43 @@ proof fn stretch_rules_out(ruler: Ruler, start: Int, end: Int, bounds: [Int], li
     prove every i in 0..bounds.size { bounds[i] <= start }
   }
 }
+
+spec fn skips_only_banned(ruler: Ruler, bounds: [Int]) -> Bool {
+  every i in 1..bounds.size {
+    0 <= bounds[i - 1] < bounds[i] < ruler.marks.size
+      and every place in bounds[i - 1] + 1..bounds[i] { ruler.marks[place] == :banned }
+  }
+}
+
+proof fn every_cut_is_finest(ruler: Ruler, finest: [Int]) {
+  require ruler.is_cutting(finest, ruler.total()), skips_only_banned(ruler, finest)
+  claim is_finest(ruler, finest)
+
+  prove every other: List<Int> {
+    every limit: Int {
+      if ruler.is_cutting(other, limit) {
+        ruler.is_cutting(finest, limit) and other.size <= finest.size
+      }
+    }
+  } by {
+    every_cut_refines(ruler, finest, other, limit)
+  }
+}
+
+proof fn every_cut_refines(ruler: Ruler, finest: [Int], other: [Int], limit: Int) {
+  require ruler.is_cutting(finest, ruler.total()), skips_only_banned(ruler, finest)
+  require ruler.is_cutting(other, limit)
+  claim ruler.is_cutting(finest, limit) and other.size <= finest.size
+
+  prove every i in 1..finest.size { ruler.is_piece(finest[i - 1], finest[i], limit) } by {
+    if ruler.totals[finest[i]] - ruler.totals[finest[i - 1]] > limit {
+      stretch_rules_out(ruler, finest[i - 1], finest[i], other, limit)
+    }
+  }
+
+  prove every i in 0..min(finest.size, other.size) { finest[i] <= other[i] }
+
+  if finest.size < other.size {
+    prove ruler.is_piece(other[finest.size - 1], other[finest.size], limit)
+  }
+}

@@ -1,0 +1,27 @@
+// Makes a cutting with an exact number of pieces, from one that has too few and one that has too
+// many.
+import ./ruler { Ruler }
+
+// Follows `many` until it has gained the pieces that `few` lacks, and then follows `few`. It
+// changes over where a piece of `many` lies inside a piece of `few`, so the one new piece lies
+// inside an old one.
+pub fn splice(ruler: Ruler, limit: Int, few: [Int], many: [Int], count: Int) -> List<Int> {
+  proved require ruler.is_cutting(few, limit) and ruler.is_cutting(many, limit)
+  proved require few.size - 1 <= count <= many.size - 1
+  claim ruler.is_cutting(result, limit) and result.size - 1 == count
+
+  lacking = count - (few.size - 1)
+  if lacking == 0 { return few }
+
+  var at = 1
+  while many[at + lacking] > few[at] {
+    invariant 1 <= at < few.size and few[at - 1] <= many[at + lacking - 1]
+
+    at += 1
+  }
+
+  prove ruler.is_piece(few[at - 1], few[at], limit)
+  prove ruler.is_piece(many[at + lacking - 1], many[at + lacking], limit)
+  prove ruler.is_piece(many[at + lacking - 1], few[at], limit)
+  many[..at + lacking] + few[at..]
+}

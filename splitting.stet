@@ -1,0 +1,82 @@
+// Cuts a list into a given number of pieces, with the lightest possible heaviest piece.
+import ./packing { cut_everywhere, pack }
+import ./problem { Problem }
+import ./ruler { Ruler }
+import ./splicing { splice }
+
+// Returns the bounds of the pieces.
+pub fn best_cutting(ruler: Ruler, count: Int) -> List<Int> fails Problem {
+  claim if succeeds {
+    result.size - 1 == count and ruler.is_cutting(result, ruler.total())
+  }
+
+  claim every other: List<Int> {
+    every limit: Int {
+      if ruler.is_cutting(other, limit) and other.size - 1 == count {
+        succeeds and ruler.is_cutting(result, limit)
+      }
+    }
+  }
+
+  claim if fails problem { is_count_out_of_reach(ruler, problem, count) }
+
+  finest = cut_everywhere(ruler)
+  least = pack(ruler, ruler.total()).size - 1
+  most = finest.size - 1
+  if count < least { fail :too_few_pieces(count, least) }
+  if count > most { fail :too_many_pieces(count, most) }
+
+  // Another cut never makes a piece heavier, so what fits in fewer pieces fits in exactly `count`.
+  limit = lightest_limit(ruler, count)
+  splice(ruler, limit, pack(ruler, limit), finest, count)
+}
+
+// Returns the lowest limit that `count` pieces or fewer can keep, by binary search.
+fn lightest_limit(ruler: Ruler, count: Int) -> Int {
+  proved require can_fit(ruler, count, ruler.total())
+  claim 0 <= result <= ruler.total() and can_fit(ruler, count, result)
+  claim result == 0 or not can_fit(ruler, count, result - 1)
+
+  var low = 0, high = ruler.total()
+  while low < high {
+    invariant 0 <= low <= high <= ruler.total() and can_fit(ruler, count, high)
+    invariant low == 0 or not can_fit(ruler, count, low - 1)
+
+    middle = low + (high - low) / 2
+    if fits(ruler, count, middle) { high = middle } else { low = middle + 1 }
+  }
+
+  high
+}
+
+fn fits(ruler: Ruler, count: Int, limit: Int) -> Bool {
+  claim result == can_fit(ruler, count, limit)
+
+  // Packing only fails when one stretch is over the limit.
+  packed = pack(ruler, limit) catch _ { return false }
+  packed.size - 1 <= count
+}
+
+spec fn can_fit(ruler: Ruler, count: Int, limit: Int) -> Bool {
+  any bounds: List<Int> { ruler.is_cutting(bounds, limit) and bounds.size - 1 <= count }
+}
+
+pub spec fn is_count_out_of_reach(ruler: Ruler, problem: Problem, count: Int) -> Bool {
+  match problem {
+    :too_few_pieces(asked, least) => asked == count < least
+      and (any bounds: List<Int> {
+        ruler.is_cutting(bounds, ruler.total()) and bounds.size - 1 == least
+      })
+      and every bounds: List<Int> {
+        if ruler.is_cutting(bounds, ruler.total()) { bounds.size - 1 >= least }
+      }
+    :too_many_pieces(asked, most) => asked == count > most
+      and (any bounds: List<Int> {
+        ruler.is_cutting(bounds, ruler.total()) and bounds.size - 1 == most
+      })
+      and every bounds: List<Int> {
+        if ruler.is_cutting(bounds, ruler.total()) { bounds.size - 1 <= most }
+      }
+    else => false
+  }
+}
