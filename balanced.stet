@@ -21,7 +21,8 @@ pub type Problem = problem.Problem
 // A piece borrows its items from the list that was cut. `start` is the index there of its first.
 pub data Piece<T> { start: Size, items: [T], weight: Int }
 
-// Cuts the items into `count` pieces, so that the heaviest is as light as possible.
+// Cuts the items into `count` pieces, so that the heaviest is as light as possible. Of the cuttings
+// that do that, it returns one with the least sum of squared weights, which is the most even.
 pub fn split<T>(
   items: [T],
   count: Int,

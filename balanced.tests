@@ -48,6 +48,16 @@ test "the heaviest piece is as light as it can be" {
   expect cut([1, 2, 3, 4, 5, 6, 7, 8, 9], 3) == [[1, 2, 3, 4, 5], [6, 7], [8, 9]]
 }
 
+test "the other pieces are evened out, however much room the heaviest leaves" {
+  expect cut([50, 1, 1, 1, 1, 1, 1], 4) == [[50], [1, 1], [1, 1], [1, 1]]
+  expect cut([50, 1, 3, 3, 3, 3], 4, required: [2]) == [[50], [1], [3, 3], [3, 3]]
+}
+
+test "evening out never makes the heaviest piece heavier" {
+  // The weights 6, 2, 3 would have the smaller sum of squares.
+  expect cut([1, 5, 2, 3], 3) == [[1], [5], [2, 3]]
+}
+
 test "each piece has its start, its items and its weight" {
   words: List<Text> = ["a", "rose", "is", "red"]
   pieces = split(words, 2, word => word.size)
@@ -97,12 +107,49 @@ fn expect_best_cuttings(given: Case) {
     rivals = cuttings.filter(rival => rival.size == count)
     found = pieces.map(piece => piece.sum())
     expect rivals.has(found)
-    expect rivals.all(rival => heaviest(found) <= heaviest(rival))
+    expect rivals.all(rival => badness(found) <= badness(rival))
   }
 }
 
-fn heaviest(weights: [Int]) -> Int { weights.max() else 0 }
+// The heaviest piece matters first, and then the sum of squares.
+fn badness(weights: [Int]) -> (Int, i128) {
+  var squares: i128 = 0
+  for weight in weights { squares += i128(weight) * weight }
+  (weights.max() else 0, squares)
+}
 
 test "no cutting is better than the one that's found" (entries: Entries) {
   expect_best_cuttings(Case.of(entries))
+}
+
+test "no cutting is better when the total is near the largest Int" (entries: Entries, nudge: u8) {
+  var given = Case.of(entries)
+  scale = (Int.max_value() - 9 * 255) / max(given.weights.sum(), 1)
+  for i in 0..given.weights.size {
+    given.weights[i] = given.weights[i] * scale + i * nudge % 256
+  }
+
+  expect_best_cuttings(given)
+}
+
+test "the total may be the largest Int" {
+  most = Int.max_value()
+  weights: List<Int> =
+    each([most], [0, most, 0], [1, most - 3, 1, 1], [most / 2, 1, 0, most / 2], [most - 3, 1, 1, 1])
+  expect_best_cuttings(Case { weights, required: [], banned: [] })
+  expect fewest(weights, most) == 1
+}
+
+// Lists this long have long queues and many ties, which nine items can't give.
+test "longer lists agree with a table over places and counts" (seed: u64) {
+  given = Case.random(seed, 40)
+  for count in 1..=given.weights.size {
+    found = cut(given.weights, count, given.required, given.banned) catch _ {
+      expect given.best_by_table(count) is none
+      continue
+    }
+
+    expect found.size == count and found.flatten() == given.weights
+    expect given.best_by_table(count) == badness(found.map(piece => piece.sum()))
+  }
 }

@@ -1,4 +1,5 @@
-// A slow model of the spec, which tries every cutting. It calls nothing of the package's.
+// Slow models of the spec, which call nothing of the package's.
+import random
 
 // What's demanded of the place just before an item. Most places are left alone.
 pub type Demand = free | also_free | still_free | required | banned
@@ -38,4 +39,57 @@ pub fn Case.cuttings(self) -> List<List<Int>> {
   }
 
   found
+}
+
+// The weights may be nearly all the same, or widely spread, with or without a few huge ones.
+pub fn Case.random(seed: u64, most_items: Int) -> Case {
+  var rng = random.new(seed), made = Case { weights: [], required: [], banned: [] }
+  spread = [2, 3, 10, 1000][rng.below(4)]
+  (has_spikes, has_demands) = (rng.below(2) == 0, rng.below(2) == 0)
+  for place in 0..1 + rng.below(most_items) {
+    is_spike = has_spikes and rng.below(15) == 0
+    made.weights.push(rng.below(if is_spike { 30 * spread } else { spread }))
+    if has_demands {
+      roll = rng.below(12)
+      if roll == 0 { made.required.push(place) } else if roll < 4 { made.banned.push(place) }
+    }
+  }
+
+  made
+}
+
+// Returns the lightest possible heaviest piece, and the least sum of squares within it.
+pub fn Case.best_by_table(self, count: Int) -> (Int, i128)? {
+  heaviest = try @least_score(count, Int.max_value(), (score, weight) => max(score, weight))
+  squares = try @least_score(count, heaviest, (score, weight) => score + weight * weight)
+  (heaviest, i128(squares))
+}
+
+// The textbook method. Each round finds the best score at each place with one more piece.
+fn Case.least_score(self, count: Int, limit: Int, with_piece: fn(Int, Int) -> Int) -> Int? {
+  size = @weights.size
+  is_required = List.filled_by(size + 1, place => @required.has(place))
+  var scores = List<Int?>.filled(size + 1, none)
+  scores[0] = 0
+  for _ in 0..count {
+    var next = List<Int?>.filled(size + 1, none)
+    for end in 1..=size {
+      if end < size and @banned.has(end) { continue }
+
+      var weight = 0
+      for start in reverse 0..end {
+        weight += @weights[start]
+        if weight <= limit and scores[start] is some(before) {
+          score = with_piece(before, weight)
+          next[end] = min(score, next[end] else score)
+        }
+
+        if is_required[start] { break }
+      }
+    }
+
+    scores = next
+  }
+
+  scores[size]
 }

@@ -1,8 +1,8 @@
 // Cuts a list into a given number of pieces, with the lightest possible heaviest piece.
+import ./evening { even_out }
 import ./packing { cut_everywhere, pack }
 import ./problem { Problem }
 import ./ruler { Ruler }
-import ./splicing { splice }
 
 // Returns the bounds of the pieces.
 pub fn best_cutting(ruler: Ruler, count: Int) -> List<Int> fails Problem {
@@ -28,7 +28,7 @@ pub fn best_cutting(ruler: Ruler, count: Int) -> List<Int> fails Problem {
 
   // Another cut never makes a piece heavier, so what fits in fewer pieces fits in exactly `count`.
   limit = lightest_limit(ruler, count)
-  splice(ruler, limit, pack(ruler, limit), finest, count)
+  even_out(ruler, limit, pack(ruler, limit), finest, count)
 }
 
 // Returns the lowest limit that `count` pieces or fewer can keep, by binary search.
