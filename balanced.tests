@@ -153,3 +153,24 @@ test "longer lists agree with a table over places and counts" (seed: u64) {
     expect given.best_by_table(count) == badness(found.map(piece => piece.sum()))
   }
 }
+
+test "invalid input is named before the count or the limit is looked at" {
+  expect cut([1, -1], 5) fails :negative_weight(1, -1)
+  expect cut([1, 1], 5, required: [1], banned: [1]) fails :required_and_banned(1)
+  expect fewest([9, 9], 1, banned: [3]) fails :place_outside_list(3)
+  expect fewest([Int.max_value(), 1], 1) fails :total_too_large(1)
+}
+
+unique type Ticket { seats: Int }
+
+test "items needn't be copyable, and each is weighed once, in order" {
+  tickets: List<Ticket> = [Ticket { seats: 3 }, Ticket { seats: 1 }, Ticket { seats: 2 }]
+  var weighed = List<Int>()
+  pieces = split(tickets, 2, ticket => {
+    weighed.push(ticket.seats)
+    ticket.seats
+  })
+
+  expect pieces.map(piece => piece.items.size) == [1, 2]
+  expect weighed == [3, 1, 2]
+}
