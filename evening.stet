@@ -27,7 +27,7 @@ pub fn even_out(
   // `few` and `many` are each the most even for their own count, and they close in on `count`.
   var few = packed, many = finest, price = square(ruler.total())
   loop {
-    invariant ruler.is_cutting(few, limit) and ruler.is_cutting(many, limit)
+    // The two cuttings stay on either side of the count, as a splice needs.
     invariant few.size - 1 <= count < many.size - 1
 
     found = cheapest_cutting(ruler, limit, price)

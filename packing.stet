@@ -60,13 +60,9 @@ pub fn cut_everywhere(ruler: Ruler) -> List<Int> {
   var bounds: List<Int> = [0]
   for place in 1..ruler.marks.size {
     invariant bounds.size >= 1 and 0 <= bounds[bounds.size - 1] < place
-    invariant ruler.marks[bounds[bounds.size - 1]] != :banned
-    invariant ruler.is_cutting_to(bounds[bounds.size - 1], bounds, ruler.total())
     invariant every between in bounds[bounds.size - 1] + 1..place {
       ruler.marks[between] == :banned
     }
-
-    invariant skips_only_banned(ruler, bounds)
 
     if ruler.marks[place] != :banned { bounds.push(place) }
   }

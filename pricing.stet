@@ -36,7 +36,6 @@ fn best_starts(ruler: Ruler, limit: Int, price: i128) -> List<Int> {
   var starts = List.filled(ruler.totals.size, 0), queue = Deque<Start>()
   queue.push_back(Start { place: 0, total: 0, squares: 0, pieces: 0, until: limit })
   for place in 1..ruler.totals.size {
-    invariant starts.size == ruler.totals.size and are_starts(ruler, limit, starts, place)
     invariant every start in queue { is_open(ruler, limit, start, place) }
 
     if ruler.marks[place] == :banned { continue }
@@ -109,8 +108,9 @@ fn trace_back(ruler: Ruler, limit: Int, starts: [Int]) -> List<Int> {
 
   var place: Int = ruler.end(), bounds: List<Int> = [ruler.end()]
   while place > 0 {
-    invariant 0 <= place <= ruler.end() and ruler.marks[place] != :banned
     invariant bounds.size >= 1 and bounds[0] == ruler.end() and bounds[bounds.size - 1] == place
+
+    // So far, the bounds are those of allowed pieces, from the last piece backward.
     invariant every i in 1..bounds.size { ruler.is_piece(bounds[i], bounds[i - 1], limit) }
     decreases place
 

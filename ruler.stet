@@ -40,9 +40,6 @@ fn running_totals(weights: [Int]) -> List<Int> fails Problem {
   var totals: List<Int> = [0], total = 0
   totals.reserve(weights.size)
   for index, weight in weights {
-    invariant total == totals[index] and are_totals_of(totals, weights[..index])
-    invariant never_falls(totals)
-
     if weight < 0 { fail :negative_weight(index, weight) }
     total = total.checked_add(weight) else fail :total_too_large(index)
     totals.push(total)

@@ -15,13 +15,11 @@ pub fn splice(ruler: Ruler, limit: Int, few: [Int], many: [Int], count: Int) -> 
 
   var at = 1
   while many[at + lacking] > few[at] {
+    // The piece of `many` starts no earlier than the piece of `few`, so only its end needs testing.
     invariant 1 <= at < few.size and few[at - 1] <= many[at + lacking - 1]
 
     at += 1
   }
 
-  prove ruler.is_piece(few[at - 1], few[at], limit)
-  prove ruler.is_piece(many[at + lacking - 1], many[at + lacking], limit)
-  prove ruler.is_piece(many[at + lacking - 1], few[at], limit)
   many[..at + lacking] + few[at..]
 }

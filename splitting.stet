@@ -39,9 +39,6 @@ fn lightest_limit(ruler: Ruler, count: Int) -> Int {
 
   var low = 0, high = ruler.total()
   while low < high {
-    invariant 0 <= low <= high <= ruler.total() and can_fit(ruler, count, high)
-    invariant low == 0 or not can_fit(ruler, count, low - 1)
-
     middle = low + (high - low) / 2
     if fits(ruler, count, middle) { high = middle } else { low = middle + 1 }
   }

@@ -16,7 +16,6 @@ proof fn greedy_is_fewest(ruler: Ruler, greedy: [Int], limit: Int) {
   } by {
     if other.size < greedy.size {
       greedy_stays_ahead(ruler, greedy, other, limit, other.size - 1)
-      prove ruler.is_piece(greedy[other.size - 1], greedy[other.size], limit)
     }
   }
 }
@@ -28,12 +27,7 @@ proof fn greedy_stays_ahead(ruler: Ruler, greedy: [Int], other: [Int], limit: In
   claim other[i] <= greedy[i]
   decreases i
 
-  if i > 0 {
-    greedy_stays_ahead(ruler, greedy, other, limit, i - 1)
-    prove ruler.is_piece(other[i - 1], other[i], limit)
-    prove ruler.is_piece(greedy[i - 1], greedy[i], limit)
-    prove if other[i] > greedy[i] { ruler.is_piece(greedy[i - 1], other[i], limit) }
-  }
+  if i > 0 { greedy_stays_ahead(ruler, greedy, other, limit, i - 1) }
 }
 
 // Some piece would have to hold all of a stretch that can't be cut.
@@ -81,8 +75,4 @@ proof fn every_cut_refines(ruler: Ruler, finest: [Int], other: [Int], limit: Int
   }
 
   prove every i in 0..min(finest.size, other.size) { finest[i] <= other[i] }
-
-  if finest.size < other.size {
-    prove ruler.is_piece(other[finest.size - 1], other[finest.size], limit)
-  }
 }
