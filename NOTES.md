@@ -17,3 +17,13 @@
 5. The fewest pieces that I'm told for a limit will do, and no fewer would.
 6. I'm refused only if my input is invalid or my demands can't be met, and I'm told the count, the
    stretch, the place or the item that's responsible.
+
+## Other rules
+- If several cuttings are equally light and equally even, the same input always gets the same one,
+  but which one isn't promised. So weightless items aren't shared out evenly.
+- An empty list splits into 0 pieces and no other count, and needs 0 pieces under any limit.
+- A count of 0 or less for a list with items is `too_few_pieces`, and a negative limit for one is
+  `stretch_too_heavy`.
+- Only one problem is reported: a bad weight first, then a bad place, then the count or the first
+  stretch that's over the limit.
+- The weight function is called once for each item, in order.

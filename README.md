@@ -1,3 +1,76 @@
 # balanced
+A Stet package that cuts a weighted list into consecutive pieces, so that the heaviest is as light
+as possible and the rest are as even as that allows. You can require cuts in some places and ban
+them in others. Use it to spread chapters over days, rows over columns, or ordered work over workers.
 
-Cuts a weighted list into consecutive pieces so that the heaviest is as light as possible.
+Add it to your program with `stet add PATH_TO_THIS_FOLDER books/balanced`, and then:
+
+```stet
+import books/balanced
+
+fn main() {
+  pages = [12, 9, 21, 17, 14, 8]
+
+  // Three days, with no break just before pages[4].
+  for day in balanced.split(pages, 3, n => n, banned: [4]) {
+    Console.print("{day.items} is {day.weight} pages")
+  }
+
+  days = balanced.fewest_pieces(pages, 30, n => n)
+  Console.print("At 30 pages a day, it takes {days} days")
+}
+```
+```text
+[12, 9] is 21 pages
+[21] is 21 pages
+[17, 14, 8] is 39 pages
+At 30 pages a day, it takes 4 days
+```
+demo/main.stet is a longer example, with records and failures.
+
+## The calls
+| Call | What it returns |
+|-|-|
+| `split(items, count, weight_of, required = [], banned = [])` | `count` pieces. Each has its `items`, its `weight`, and the index of its first item as `start`. |
+| `fewest_pieces(items, limit, weight_of, required = [], banned = [])` | How few pieces will do, if none may weigh more than `limit`. Pass that to `split` to get them. |
+
+- **Weights** are Ints from 0 up, and their total has to fit in an Int.
+- **Places** name cuts. Place `p` is just before `items[p]`. They may repeat and come in any order.
+  0 and `items.size` are the ends of the list, and have no effect.
+- **Most even** means the least sum of squared weights, among the cuttings with the lightest
+  possible heaviest piece.
+- **A piece borrows its items** from your list. To keep them longer, write `copy piece.items`.
+
+Both calls fail with a `balanced.Problem`, which prints as a sentence:
+
+| Problem | Meaning |
+|-|-|
+| `:too_few_pieces(asked, least)` | The list and its required cuts make at least `least` pieces. |
+| `:too_many_pieces(asked, most)` | Making every allowed cut gives only `most` pieces. |
+| `:stretch_too_heavy(start, end, weight)` | `items[start..end]` can't be cut apart, and they're over the limit. |
+| `:required_and_banned(place)` | A place is in both lists. |
+| `:place_outside_list(place)` | A place is below 0 or above `items.size`. |
+| `:negative_weight(index, weight)` | An item weighs less than 0. |
+| `:total_too_large(index)` | The total stops fitting in an Int at this item. |
+
+`fewest_pieces` takes linear time. `split` makes some dozens of linear passes, however many pieces
+you ask for. In test/large.stet, it takes from 0.05 to 0.8 seconds on a million items.
+
+## What's proved
+- `split` gives as many pieces as you asked for. None is empty, they follow one another through
+  your whole list, and each has the right weight.
+- Every required cut is made, and no banned one is.
+- No allowed cutting into that many pieces has a lighter heaviest piece.
+- The number from `fewest_pieces` is enough for the limit, and no smaller one is. Passing it to
+  `split` gives pieces that keep the limit.
+- A call is refused exactly when its input is invalid or its demands can't be met, and what the
+  `Problem` says about your input is true.
+
+The proofs cover calls that return or are refused. They're checked for lists of Int and, for
+`split`, of Text (proved.stet).
+
+## What's only tested
+- That the pieces are the most even. They're compared with every cutting of up to 9 items, also with
+  totals near the largest Int, and with a textbook table for up to 40.
+- That every call ends, without a panic. Some indexes and sums are checked at run time.
+- The wording of the messages.
