@@ -123,13 +123,7 @@ test "no cutting is better than the one that's found" (entries: Entries) {
 }
 
 test "no cutting is better when the total is near the largest Int" (entries: Entries, nudge: u8) {
-  var given = Case.of(entries)
-  scale = (Int.max_value() - 9 * 255) / max(given.weights.sum(), 1)
-  for i in 0..given.weights.size {
-    given.weights[i] = given.weights[i] * scale + i * nudge % 256
-  }
-
-  expect_best_cuttings(given)
+  expect_best_cuttings(Case.of(entries).enlarged(nudge))
 }
 
 test "the total may be the largest Int" {
@@ -140,18 +134,35 @@ test "the total may be the largest Int" {
   expect fewest(weights, most) == 1
 }
 
+fn expect_table_agrees(given: Case, count: Int) {
+  found = cut(given.weights, count, given.required, given.banned) catch _ {
+    expect given.best_by_table(count) is none
+    return
+  }
+
+  expect found.size == count and found.flatten() == given.weights
+  expect given.best_by_table(count) == badness(found.map(piece => piece.sum()))
+}
+
 // Lists this long have long queues and many ties, which nine items can't give.
 test "longer lists agree with a table over places and counts" (seed: u64) {
   given = Case.random(seed, 40)
-  for count in 1..=given.weights.size {
-    found = cut(given.weights, count, given.required, given.banned) catch _ {
-      expect given.best_by_table(count) is none
-      continue
-    }
+  for count in 1..=given.weights.size { expect_table_agrees(given, count) }
+}
 
-    expect found.size == count and found.flatten() == given.weights
-    expect given.best_by_table(count) == badness(found.map(piece => piece.sum()))
-  }
+test "longer lists agree with the table when the total is near the largest Int" (
+  seed: u64,
+  nudge: u8,
+) {
+  given = Case.random(seed, 40).enlarged(nudge)
+  for count in 1..=given.weights.size { expect_table_agrees(given, count) }
+}
+
+test "lists of up to 200 items agree with the table, with small weights or huge ones" (seed: u64) {
+  given = Case.random(seed, 200)
+  count = given.required.size + 1 + given.weights.size / each(20, 4)
+  expect_table_agrees(given, count)
+  expect_table_agrees(given.enlarged(u8.wrap(seed)), count)
 }
 
 test "invalid input is named before the count or the limit is looked at" {
@@ -159,6 +170,11 @@ test "invalid input is named before the count or the limit is looked at" {
   expect cut([1, 1], 5, required: [1], banned: [1]) fails :required_and_banned(1)
   expect fewest([9, 9], 1, banned: [3]) fails :place_outside_list(3)
   expect fewest([Int.max_value(), 1], 1) fails :total_too_large(1)
+}
+
+test "a bad weight is named before a bad place" {
+  expect cut([1, -1], 1, required: [7]) fails :negative_weight(1, -1)
+  expect fewest([Int.max_value(), 1], 1, required: [1], banned: [1]) fails :total_too_large(1)
 }
 
 unique type Ticket { seats: Int }
@@ -173,4 +189,23 @@ test "items needn't be copyable, and each is weighed once, in order" {
 
   expect pieces.map(piece => piece.items.size) == [1, 2]
   expect weighed == [3, 1, 2]
+}
+
+test "a weight function may keep state, and its one answer for each item is what counts" {
+  items = [7, 7, 7, 7]
+  var calls = 0
+  pieces = split(items, 2, _ => {
+    calls += 1
+    calls
+  })
+
+  expect pieces.map(piece => (piece.start, piece.weight)) == [(0, 6), (3, 4)]
+
+  var weighed = List<Int>()
+  count = fewest_pieces([5, 6, 7, 8], 6, item => {
+    weighed.push(item)
+    weighed.size
+  })
+
+  expect count == 2 and weighed == [5, 6, 7, 8]
 }

@@ -58,21 +58,28 @@ pub fn Case.random(seed: u64, most_items: Int) -> Case {
   made
 }
 
+// Scales the weights until their total is near the largest Int, and nudges them to break the ties.
+pub fn Case.enlarged(self, nudge: u8) -> Case {
+  scale = (Int.max_value() - @weights.size * 255) / max(@weights.sum(), 1)
+  weights = List.filled_by(@weights.size, i => @weights[i] * scale + i * nudge % 256)
+  Case { ..self, weights }
+}
+
 // Returns the lightest possible heaviest piece, and the least sum of squares within it.
 pub fn Case.best_by_table(self, count: Int) -> (Int, i128)? {
   heaviest = try @least_score(count, Int.max_value(), (score, weight) => max(score, weight))
-  squares = try @least_score(count, heaviest, (score, weight) => score + weight * weight)
-  (heaviest, i128(squares))
+  squares = try @least_score(count, Int(heaviest), (score, weight) => score + weight * weight)
+  (Int(heaviest), squares)
 }
 
 // The textbook method. Each round finds the best score at each place with one more piece.
-fn Case.least_score(self, count: Int, limit: Int, with_piece: fn(Int, Int) -> Int) -> Int? {
+fn Case.least_score(self, count: Int, limit: Int, with_piece: fn(i128, i128) -> i128) -> i128? {
   size = @weights.size
   is_required = List.filled_by(size + 1, place => @required.has(place))
-  var scores = List<Int?>.filled(size + 1, none)
+  var scores = List<i128?>.filled(size + 1, none)
   scores[0] = 0
   for _ in 0..count {
-    var next = List<Int?>.filled(size + 1, none)
+    var next = List<i128?>.filled(size + 1, none)
     for end in 1..=size {
       if end < size and @banned.has(end) { continue }
 
