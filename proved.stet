@@ -1,23 +1,35 @@
 // This file is only here for its proofs. A generic function's claims are proved for the item types
-// and weight functions that the package gives it, so this gives it numbers and texts.
+// and weight functions that the package gives it, so this gives it numbers and texts, and weighs
+// them on a scale that could say anything.
 import ./balanced { Piece, fewest_pieces, split }
 
+// Nothing provides this port, so a proof knows only that the same item always weighs the same. That
+// makes it stand for every weight function that has no effects.
+pub port Scale {
+  weigh_number(number: Int) pure -> Int
+  weigh_text(text: Str) pure -> Int
+}
+
 pub fn split_numbers(
-  weights: [Int],
+  numbers: [Int],
   count: Int,
   required: [Int],
   banned: [Int],
 ) -> List<Piece<Int>> {
-  split(weights, count, weight => weight, required, banned)
+  split(numbers, count, Scale.weigh_number, required, banned)
 }
 
 pub fn split_texts(texts: [Text], count: Int, required: [Int], banned: [Int]) -> List<Piece<Text>> {
-  split(texts, count, text => text.size, required, banned)
+  split(texts, count, text => Scale.weigh_text(text), required, banned)
+}
+
+pub fn count_texts(texts: [Text], limit: Int, required: [Int], banned: [Int]) -> Size {
+  fewest_pieces(texts, limit, text => Scale.weigh_text(text), required, banned)
 }
 
 // The two calls agree: splitting into the fewest pieces for a limit succeeds, and keeps that limit.
 pub fn split_under(
-  weights: [Int],
+  numbers: [Int],
   limit: Int,
   required: [Int],
   banned: [Int],
@@ -27,6 +39,9 @@ pub fn split_under(
       every piece in pieces { piece.weight <= limit }
     }
 
-  count = fewest_pieces(weights, limit, weight => weight, required, banned) catch _ { return none }
-  split(weights, count, weight => weight, required, banned)
+  count = fewest_pieces(numbers, limit, Scale.weigh_number, required, banned) catch _ {
+    return none
+  }
+
+  split(numbers, count, Scale.weigh_number, required, banned)
 }
