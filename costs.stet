@@ -1,0 +1,47 @@
+// The terms in which evenness is proved. Nothing here is built.
+import ./ruler { Ruler }
+
+pub spec fn squared(weight: Int) -> Int {
+  claim result >= 0
+
+  weight * weight
+}
+
+// The sum of the squared weights of a cutting's pieces. The lower it is, the more even they are.
+pub spec fn squares(ruler: Ruler, bounds: [Int]) -> Int {
+  squares_to(ruler, bounds, bounds.size - 1)
+}
+
+// The same, for just the first `count` pieces.
+pub spec fn squares_to(ruler: Ruler, bounds: [Int], count: Int) -> Int {
+  claim result >= 0
+  decreases count
+
+  if not (0 < count < bounds.size) { return 0 }
+  squares_to(ruler, bounds, count - 1)
+    + squared(total_at(ruler, bounds[count]) - total_at(ruler, bounds[count - 1]))
+}
+
+pub spec fn total_at(ruler: Ruler, place: Int) -> Int {
+  if 0 <= place < ruler.totals.size { ruler.totals[place] } else { 0 }
+}
+
+// What a cutting costs, when a piece costs its weight squared plus the price.
+pub spec fn cost(ruler: Ruler, price: Int, bounds: [Int]) -> Int {
+  squares(ruler, bounds) + price * (bounds.size - 1)
+}
+
+// No cutting that keeps the limit costs less, or as little with fewer pieces.
+pub spec fn is_cheapest(ruler: Ruler, limit: Int, price: Int, bounds: [Int]) -> Bool {
+  every other: List<Int> {
+    if ruler.is_cutting(other, limit) {
+      cost(ruler, price, bounds) < cost(ruler, price, other)
+        or (cost(ruler, price, bounds) == cost(ruler, price, other) and bounds.size <= other.size)
+    }
+  }
+}
+
+pub proof fn squares_add_up(a: Int, b: Int) {
+  require a >= 0, b >= 0
+  claim squared(a) + squared(b) <= squared(a + b)
+}
