@@ -5,13 +5,14 @@
 
 pub module
 
+import ./costs { squares, squares_to, total_at }
 import ./packing
 import ./problem
 import ./ruler { Ruler }
 import ./splitting
 import ./terms {
   is_allowed, is_valid_input, is_within, names_bad_input, names_heavy_stretch,
-  names_impossible_count,
+  names_impossible_count, unevenness,
 }
 
 part proofs/balanced
@@ -59,6 +60,17 @@ pub fn split<T>(
     }
   }
 
+  // No allowed cutting into that many pieces is more even, unless its heaviest piece is heavier.
+  claim if succeeds {
+    every bounds: List<Int> {
+      if bounds.size - 1 == count
+          and is_allowed(bounds, items.size, required, banned)
+          and result.any(piece => is_within(bounds, weights, piece.weight)) {
+        result.sum(piece => piece.weight * piece.weight) <= unevenness(bounds, weights)
+      }
+    }
+  }
+
   claim if succeeds { is_valid_input(weights, required, banned) }
   claim if fails why {
     names_bad_input(why, weights, required, banned)
@@ -79,6 +91,8 @@ pub fn split<T>(
     prove pieces[bound_index(ruler, bounds, place, 0)].start == place
   }
 
+  proof squares_agree(ruler, weights, required, banned)
+  proof pieces_have_squares(ruler, bounds, pieces, count)
   pieces
 }
 

@@ -45,3 +45,12 @@ pub proof fn squares_add_up(a: Int, b: Int) {
   require a >= 0, b >= 0
   claim squared(a) + squared(b) <= squared(a + b)
 }
+
+// No cutting into as many pieces that keeps the limit is more even.
+pub spec fn is_most_even(ruler: Ruler, limit: Int, bounds: [Int]) -> Bool {
+  every other: List<Int> {
+    if ruler.is_cutting(other, limit) and other.size == bounds.size {
+      squares(ruler, bounds) <= squares(ruler, other)
+    }
+  }
+}

@@ -4,9 +4,15 @@
 // A table over places and counts would take items * count steps. Instead this puts a price on each
 // piece, and looks for the price at which the cheapest cutting has the right count (Lagrangian
 // relaxation). That's exact here, because each further piece saves no more than the one before it.
+import ./costs {
+  cost, is_cheapest, is_most_even, squared, squares, squares_add_up, squares_to, total_at,
+}
+import ./packing { skips_only_banned }
 import ./pricing { cheapest_cutting, square }
 import ./ruler { Ruler }
-import ./splicing { splice }
+import ./splicing { are_traded, fewer_pieces_cost_more, splice }
+
+part proofs/evening
 
 // Returns the bounds of the most even cutting into `count` pieces that keeps the limit. `packed` is
 // any cutting that keeps it with no more pieces, and `finest` makes every allowed cut.
@@ -18,34 +24,70 @@ pub fn even_out(
   count: Int,
 ) -> List<Int> {
   proved require ruler.is_cutting(packed, limit) and ruler.is_cutting(finest, limit)
-  proved require packed.size - 1 <= count <= finest.size - 1
+  proved require packed.size - 1 <= count <= finest.size - 1 and skips_only_banned(ruler, finest)
   claim ruler.is_cutting(result, limit) and result.size - 1 == count
+  claim is_most_even(ruler, limit, result)
 
+  proof finest_is_most_even(ruler, limit, finest)
   if finest.size - 1 == count { return finest }
 
   // No piece saves as much as the first price, so the first pass replaces `packed`. From then on,
   // `few` and `many` are each the most even for their own count, and they close in on `count`.
   var few = packed, many = finest, price = square(ruler.total())
+  spec var low = 0
+  spec var high: Int = price
   loop {
+    invariant ruler.is_cutting(few, limit) and ruler.is_cutting(many, limit)
+
     // The two cuttings stay on either side of the count, as a splice needs.
     invariant few.size - 1 <= count < many.size - 1
 
+    // So do their prices, and every pass narrows that range, or moves the price off its top.
+    invariant 0 <= low <= price <= high <= squared(ruler.total())
+    invariant is_cheapest(ruler, limit, high, few) or price == squared(ruler.total())
+    invariant is_bought_below(ruler, limit, low, many)
+    decreases (high - low, if price == high { 1 } else { 0 })
+
     found = cheapest_cutting(ruler, limit, price)
     if found.size - 1 == count { return found }
-    if found.size - 1 < count { few = found } else { many = found }
+    prove if price == squared(ruler.total()) { found.size <= few.size } by {
+      top_price_buys_fewest(ruler, limit, found, few)
+    }
+
+    if found.size - 1 < count {
+      few = found
+      spec high = price
+    } else {
+      many = found
+      spec low = price + 1
+    }
 
     // Try what the pieces that `many` adds save on average. If that's the price that was just
     // tried, they all save the same. Then both cuttings are the cheapest, and so is a splice of
     // them.
     saving = (sum_of_squares(ruler, few) - sum_of_squares(ruler, many)) / (many.size - few.size)
-    if saving == price { return splice(ruler, limit, few, many, count) }
+    proof saving_is_between(ruler, limit, few, many, low, high)
+    if saving == price {
+      spliced = splice(ruler, limit, few, many, count)
+      proof splice_is_most_even(ruler, limit, price, few, many, spliced)
+      return spliced
+    }
+
     price = saving
   }
 }
 
 // This is at most the total weight squared, so it fits.
 fn sum_of_squares(ruler: Ruler, bounds: [Int]) -> i128 {
+  proved require ruler.is_cutting(bounds, ruler.total())
+  claim result == squares(ruler, bounds)
+
   var sum: i128 = 0
-  for i in 1..bounds.size { sum += square(ruler.weight(bounds[i - 1], bounds[i])) }
+  for i in 1..bounds.size {
+    invariant sum == squares_to(ruler, bounds, i - 1)
+
+    sum += square(ruler.weight(bounds[i - 1], bounds[i]))
+  }
+
   sum
 }

@@ -55,7 +55,7 @@ pub fn pack(ruler: Ruler, limit: Int) -> List<Int> fails Problem {
 // Makes every cut that's allowed, and returns the bounds of the pieces.
 pub fn cut_everywhere(ruler: Ruler) -> List<Int> {
   claim ruler.is_cutting(result, ruler.total())
-  claim is_finest(ruler, result)
+  claim skips_only_banned(ruler, result) and is_finest(ruler, result)
 
   var bounds: List<Int> = [0]
   for place in 1..ruler.marks.size {
@@ -69,6 +69,13 @@ pub fn cut_everywhere(ruler: Ruler) -> List<Int> {
 
   proof every_cut_is_finest(ruler, bounds)
   bounds
+}
+
+pub spec fn skips_only_banned(ruler: Ruler, bounds: [Int]) -> Bool {
+  every i in 1..bounds.size {
+    0 <= bounds[i - 1] < bounds[i] < ruler.marks.size
+      and every place in bounds[i - 1] + 1..bounds[i] { ruler.marks[place] == :banned }
+  }
 }
 
 // No cutting has more pieces, and it keeps any limit that another cutting keeps.

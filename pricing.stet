@@ -27,7 +27,7 @@ type Start {
 // the fewest pieces.
 pub fn cheapest_cutting(ruler: Ruler, limit: Int, price: i128) -> List<Int> {
   proved require any bounds: List<Int> { ruler.is_cutting(bounds, limit) }
-  require price >= 0
+  proved require price >= 0
   claim ruler.is_cutting(result, limit) and is_cheapest(ruler, limit, price, result)
 
   proof cutting_reaches_every_place(ruler, limit)

@@ -1,4 +1,5 @@
 // Cuts a list into a given number of pieces, with the lightest possible heaviest piece.
+import ./costs { squares, total_at }
 import ./evening { even_out }
 import ./packing { cut_everywhere, pack }
 import ./problem { Problem }
@@ -14,6 +15,21 @@ pub fn best_cutting(ruler: Ruler, count: Int) -> List<Int> fails Problem {
     every limit: Int {
       if ruler.is_cutting(other, limit) and other.size - 1 == count {
         succeeds and ruler.is_cutting(result, limit)
+      }
+    }
+  }
+
+  // Any cutting that's no heavier than one of the result's pieces is no more even.
+  claim if succeeds {
+    every other: List<Int> {
+      every i in 1..result.size {
+        if other.size == result.size
+            and ruler.is_cutting(
+              other,
+              total_at(ruler, result[i]) - total_at(ruler, result[i - 1]),
+            ) {
+          squares(ruler, result) <= squares(ruler, other)
+        }
       }
     }
   }

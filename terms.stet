@@ -23,6 +23,15 @@ pub spec fn is_within(bounds: [Int], weights: [Int], limit: Int) -> Bool {
   }
 }
 
+// The sum of the squared weights of the cutting's pieces. The lower it is, the more even they are.
+pub spec fn unevenness(bounds: [Int], weights: [Int]) -> Int {
+  if bounds.size < 2 { return 0 }
+
+  (start, end) = (bounds[bounds.size - 2], bounds[bounds.size - 1])
+  weight = if 0 <= start <= end <= weights.size { weights[start..end].sum() } else { 0 }
+  unevenness(bounds[..bounds.size - 1], weights) + weight * weight
+}
+
 // Whether the problem gives the nearest count that's possible, and it isn't the one that was asked
 // for.
 pub spec fn names_impossible_count(

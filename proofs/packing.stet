@@ -41,13 +41,6 @@ proof fn stretch_rules_out(ruler: Ruler, start: Int, end: Int, bounds: [Int], li
   }
 }
 
-spec fn skips_only_banned(ruler: Ruler, bounds: [Int]) -> Bool {
-  every i in 1..bounds.size {
-    0 <= bounds[i - 1] < bounds[i] < ruler.marks.size
-      and every place in bounds[i - 1] + 1..bounds[i] { ruler.marks[place] == :banned }
-  }
-}
-
 proof fn every_cut_is_finest(ruler: Ruler, finest: [Int]) {
   require ruler.is_cutting(finest, ruler.total()), skips_only_banned(ruler, finest)
   claim is_finest(ruler, finest)
