@@ -5,6 +5,10 @@
 
 pub module
 
+must not panic
+must terminate
+must be proved
+
 import ./costs { squares, squares_to, total_at }
 import ./packing
 import ./problem
@@ -32,6 +36,9 @@ pub fn split<T>(
   banned: [Int] = [],
 ) -> List<Piece<T>> fails Problem {
   spec weights = items.map(weight_of)
+
+  claim never panics
+  claim terminates
 
   claim if succeeds {
     result.size == count and are_pieces_of(result, items, weights)
@@ -80,10 +87,13 @@ pub fn split<T>(
   ruler = Ruler.new(items.map(weight_of), required, banned)
   proof ruler_always_agrees(ruler, weights, required, banned)
   bounds = splitting.best_cutting(ruler, count)
-  pieces = List.filled_by(count, i => {
-    (start, end) = (bounds[i], bounds[i + 1])
-    Piece { start, items: items[start..end], weight: ruler.weight(start, end) }
+  pieces = splitting.spans_of(ruler, bounds).map(span => {
+    Piece { start: span.start, items: items[span.start..span.end], weight: span.weight }
   })
+
+  prove every i, piece in pieces {
+    piece.start == bounds[i] and piece.weight == weights[bounds[i]..bounds[i + 1]].sum()
+  }
 
   prove every place in 1..items.size {
     if required.has(place) { pieces.any(piece => piece.start == place) }
@@ -105,6 +115,9 @@ pub fn fewest_pieces<T>(
   banned: [Int] = [],
 ) -> Size fails Problem {
   spec weights = items.map(weight_of)
+
+  claim never panics
+  claim terminates
 
   // That many pieces will do, and no fewer would.
   claim if succeeds {

@@ -86,6 +86,7 @@ fn sum_of_squares(ruler: Ruler, bounds: [Int]) -> i128 {
   for i in 1..bounds.size {
     invariant sum == squares_to(ruler, bounds, i - 1)
 
+    proof squares_within_total(ruler, ruler.total(), bounds, i)
     sum += square(ruler.weight(bounds[i - 1], bounds[i]))
   }
 

@@ -6,6 +6,7 @@ part proofs/packing
 
 // Makes each piece as long as it can be, and returns the bounds of the pieces.
 pub fn pack(ruler: Ruler, limit: Int) -> List<Int> fails Problem {
+  claim if succeeds { result.size >= 1 }
   claim if succeeds {
     ruler.is_cutting(result, limit) and has_fewest(ruler, result, limit)
   }

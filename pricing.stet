@@ -27,7 +27,7 @@ type Start {
 // the fewest pieces.
 pub fn cheapest_cutting(ruler: Ruler, limit: Int, price: i128) -> List<Int> {
   proved require any bounds: List<Int> { ruler.is_cutting(bounds, limit) }
-  proved require price >= 0
+  proved require 0 <= price <= squared(Int.max_value())
   claim ruler.is_cutting(result, limit) and is_cheapest(ruler, limit, price, result)
 
   proof cutting_reaches_every_place(ruler, limit)
@@ -36,7 +36,7 @@ pub fn cheapest_cutting(ruler: Ruler, limit: Int, price: i128) -> List<Int> {
 
 // For each place that may be cut, finds where the last piece of its cheapest cutting starts.
 fn best_starts(ruler: Ruler, limit: Int, price: i128) -> List<Int> {
-  proved require reaches_every_place(ruler, limit) and price >= 0
+  proved require reaches_every_place(ruler, limit) and 0 <= price <= squared(Int.max_value())
   claim result.size == ruler.totals.size and are_starts(ruler, limit, price, result, result.size)
 
   var starts = List.filled(ruler.totals.size, 0), queue = Deque<Start>()
@@ -112,7 +112,7 @@ fn drop_past_turns(edit queue: Deque<Start>, total: Int) {
 // Ends the last turn in the queue where `next` takes over, and drops the starts that get no turn.
 fn make_way(edit queue: Deque<Start>, next: Start, price: i128) {
   proved require queue.size >= 1
-  proved require every start in queue { start.total < next.total }
+  proved require every start in queue { can_compare(start, next, price) }
   claim has_made_way(old queue.items(), queue.items(), next, price)
 
   loop {
@@ -134,7 +134,8 @@ fn make_way(edit queue: Deque<Start>, next: Start, price: i128) {
 // Returns the highest total in the earlier start's turn at which it costs no more than the later.
 // Ties go to the earlier start, which is what makes the cheapest cutting have the fewest pieces.
 fn last_win(earlier: Start, later: Start, price: i128) -> Int {
-  claim if earlier.total < later.total { result == win_end(earlier, later, price) }
+  proved require can_compare(earlier, later, price)
+  claim result == win_end(earlier, later, price)
 
   // Two starts in the queue are at most one piece apart, so this fits.
   lead = later.squares - earlier.squares + price * (later.pieces - earlier.pieces)

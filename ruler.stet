@@ -18,6 +18,7 @@ pub type Ruler { pub readonly totals: List<Int>, pub readonly marks: List<Mark> 
   claim @marks[0] == :required and @marks[@marks.size - 1] == :required
 
 pub fn Ruler.new(weights: [Int], required: [Int], banned: [Int]) -> Ruler fails Problem {
+  claim if succeeds { result.totals.size == weights.size + 1 }
   claim succeeds == is_valid_input(weights, required, banned)
   claim if succeeds { result.describes(weights, required, banned) }
   claim if fails problem { names_bad_input(problem, weights, required, banned) }
@@ -30,9 +31,14 @@ pub fn Ruler.end(self) -> Size { @totals.size - 1 }
 
 pub fn Ruler.total(self) -> Int { @totals[@end()] }
 
-pub fn Ruler.weight(self, start: Int, end: Int) -> Int { @totals[end] - @totals[start] }
+pub fn Ruler.weight(self, start: Int, end: Int) -> Int {
+  proved require 0 <= start <= end < @totals.size
+
+  @totals[end] - @totals[start]
+}
 
 fn running_totals(weights: [Int]) -> List<Int> fails Problem {
+  claim if succeeds { result.size == weights.size + 1 }
   claim succeeds == are_valid_weights(weights)
   claim if succeeds { are_totals_of(result, weights) and never_falls(result) }
   claim if fails problem { names_bad_weight(problem, weights) }

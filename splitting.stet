@@ -5,6 +5,8 @@ import ./packing { cut_everywhere, pack }
 import ./problem { Problem }
 import ./ruler { Ruler }
 
+pub data Span { start: Size, end: Size, weight: Int } where start <= end
+
 // Returns the bounds of the pieces.
 pub fn best_cutting(ruler: Ruler, count: Int) -> List<Int> fails Problem {
   claim if succeeds {
@@ -45,6 +47,27 @@ pub fn best_cutting(ruler: Ruler, count: Int) -> List<Int> fails Problem {
   // Another cut never makes a piece heavier, so what fits in fewer pieces fits in exactly `count`.
   limit = lightest_limit(ruler, count)
   even_out(ruler, limit, pack(ruler, limit), finest, count)
+}
+
+pub fn spans_of(ruler: Ruler, bounds: [Int]) -> List<Span> {
+  proved require ruler.is_cutting(bounds, ruler.total())
+  claim result.all(span => span.end < ruler.totals.size)
+  claim result.size == bounds.size - 1 and every i, span in result {
+    span.start == bounds[i]
+      and span.end == bounds[i + 1]
+      and span.weight == total_at(ruler, span.end) - total_at(ruler, span.start)
+  }
+
+  var spans = List<Span>()
+  spans.reserve(bounds.size - 1)
+  for i in 1..bounds.size {
+    invariant spans.all(span => span.end < ruler.totals.size)
+
+    (start, end) = (bounds[i - 1], bounds[i])
+    spans.push(Span { start, end, weight: ruler.totals[end] - ruler.totals[start] })
+  }
+
+  spans
 }
 
 // Returns the lowest limit that `count` pieces or fewer can keep, by binary search.

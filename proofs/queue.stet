@@ -266,6 +266,16 @@ proof fn weightless_start_is_no_rival(
   }
 }
 
+// What `last_win` needs, for its sums to fit.
+spec fn can_compare(earlier: Start, later: Start, price: Int) -> Bool {
+  most = squared(Int.max_value())
+  0 <= earlier.total < later.total
+    and 0 <= earlier.squares <= most
+    and 0 <= later.squares <= most
+    and 0 <= price <= most
+    and leads_to(earlier, later, price)
+}
+
 // This is the number that `last_win` works out.
 spec fn win_end(earlier: Start, later: Start, price: Int) -> Int {
   if later.total <= earlier.total { return earlier.until }
