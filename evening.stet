@@ -34,19 +34,19 @@ pub fn even_out(
   // No piece saves as much as the first price, so the first pass replaces `packed`. From then on,
   // `few` and `many` are each the most even for their own count, and they close in on `count`.
   var few = packed, many = finest, price = square(ruler.total())
-  spec var low = 0
-  spec var high: Int = price
+  var low: i128 = 0, high = price + 1
   loop {
     invariant ruler.is_cutting(few, limit) and ruler.is_cutting(many, limit)
 
     // The two cuttings stay on either side of the count, as a splice needs.
     invariant few.size - 1 <= count < many.size - 1
 
-    // So do their prices, and every pass narrows that range, or moves the price off its top.
-    invariant 0 <= low <= price <= high <= squared(ruler.total())
+    // The prices in low..high are still open, and every pass narrows that range.
+    invariant 0 <= low <= price < high
+    invariant price <= squared(ruler.total()) and high <= squared(ruler.total()) + 1
     invariant is_cheapest(ruler, limit, high, few) or price == squared(ruler.total())
     invariant is_bought_below(ruler, limit, low, many)
-    decreases (high - low, if price == high { 1 } else { 0 })
+    decreases high - low
 
     found = cheapest_cutting(ruler, limit, price)
     if found.size - 1 == count { return found }
@@ -56,20 +56,20 @@ pub fn even_out(
 
     if found.size - 1 < count {
       few = found
-      spec high = price
+      high = price
     } else {
       many = found
-      spec low = price + 1
+      low = price + 1
     }
 
-    // Try what the pieces that `many` adds save on average. If that's the price that was just
-    // tried, they all save the same. Then both cuttings are the cheapest, and so is a splice of
-    // them.
+    // Try what the pieces that `many` adds save on average. If that price isn't open, it's the
+    // one that bought `few`, and they all save the same. Then both cuttings are the cheapest, and
+    // so is a splice of them.
     saving = (sum_of_squares(ruler, few) - sum_of_squares(ruler, many)) / (many.size - few.size)
     proof saving_is_between(ruler, limit, few, many, low, high)
-    if saving == price {
+    if not (low <= saving < high) {
       spliced = splice(ruler, limit, few, many, count)
-      proof splice_is_most_even(ruler, limit, price, few, many, spliced)
+      proof splice_is_most_even(ruler, limit, high, few, many, spliced)
       return spliced
     }
 

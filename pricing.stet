@@ -4,6 +4,11 @@
 // start for that piece beats an earlier one, it beats it at every place further on. So the starts
 // that may yet be the best wait in a queue, in the order in which their turns come, and one pass is
 // enough.
+
+// balanced.stet's line covers this module too, but without this one `stet add` reports a guard
+// here.
+must not panic
+
 import ./costs { is_cheapest, squared, squares_add_up, squares_to, total_at }
 import ./ruler { Ruler }
 
@@ -150,19 +155,20 @@ fn trace_back(ruler: Ruler, limit: Int, price: i128, starts: [Int]) -> List<Int>
   proved require are_starts(ruler, limit, price, starts, starts.size)
   claim ruler.is_cutting(result, limit) and is_cheapest(ruler, limit, price, result)
 
-  var place: Int = ruler.end(), bounds: List<Int> = [ruler.end()]
-  while place > 0 {
-    invariant bounds.size >= 1 and bounds[0] == ruler.end() and bounds[bounds.size - 1] == place
+  var start: Int = ruler.end(), bounds: List<Int> = [ruler.end()]
+  for place in reverse 1..starts.size {
+    invariant bounds.size >= 1 and bounds[0] == ruler.end() and bounds[bounds.size - 1] == start
+    invariant 0 <= start < place and ruler.marks[start] != :banned
 
     // So far, the bounds are those of allowed pieces, from the last piece backward.
     invariant every i in 1..bounds.size {
       is_last_piece(ruler, limit, price, bounds[i], bounds[i - 1])
     }
 
-    decreases place
-
-    place = starts[place]
-    bounds.push(place)
+    if place == start {
+      start = starts[place]
+      bounds.push(start)
+    }
   }
 
   bounds.reverse()
