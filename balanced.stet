@@ -9,11 +9,11 @@ must not panic
 must terminate
 must be proved
 
-import ./costs { squares, squares_to, total_at }
+import ./costs { same_run, squared, squares, squares_to, total_at }
 import ./packing
 import ./problem
 import ./ruler { Ruler }
-import ./splitting
+import ./splitting { is_evenest }
 import ./terms {
   is_allowed, is_valid_input, is_within, names_bad_input, names_heavy_stretch,
   names_impossible_count, unevenness,
@@ -78,6 +78,10 @@ pub fn split<T>(
     }
   }
 
+  // Nobody is left with a load that moving one cut would have lightened, by sharing it more fairly
+  // with a neighbor.
+  claim if succeeds { is_each_cut_fair(result, weights, required, banned) }
+
   claim if succeeds { is_valid_input(weights, required, banned) }
   claim if fails why {
     names_bad_input(why, weights, required, banned)
@@ -91,16 +95,8 @@ pub fn split<T>(
     Piece { start: span.start, items: items[span.start..span.end], weight: span.weight }
   })
 
-  prove every i, piece in pieces {
-    piece.start == bounds[i] and piece.weight == weights[bounds[i]..bounds[i + 1]].sum()
-  }
-
-  prove every place in 1..items.size {
-    if required.has(place) { pieces.any(piece => piece.start == place) }
-  } by {
-    prove pieces[bound_index(ruler, bounds, place, 0)].start == place
-  }
-
+  proof pieces_agree(ruler, bounds, pieces, weights, required, banned)
+  proof pieces_are_fair(ruler, bounds, pieces, weights, required, banned)
   proof squares_agree(ruler, weights, required, banned)
   proof pieces_have_squares(ruler, bounds, pieces, count)
   pieces
@@ -157,5 +153,24 @@ pub spec fn are_pieces_of<T>(pieces: [Piece<T>], items: [T], weights: [Int]) -> 
     piece.start < end <= min(items.size, weights.size)
       and identical(piece.items, items[piece.start..end])
       and piece.weight == weights[piece.start..end].sum()
+  }
+}
+
+// No cut could move to a place that makes the heavier of the two pieces beside it lighter.
+pub spec fn is_each_cut_fair<T>(
+  pieces: [Piece<T>],
+  weights: [Int],
+  required: [Int],
+  banned: [Int],
+) -> Bool {
+  every i in 1..pieces.size {
+    (left, right) = (pieces[i - 1], pieces[i])
+    end = if i + 1 < pieces.size { pieces[i + 1].start } else { weights.size }
+    end <= weights.size and every place in left.start + 1..end {
+      required.has(right.start)
+        or banned.has(place)
+        or max(weights[left.start..place].sum(), weights[place..end].sum())
+          >= max(left.weight, right.weight)
+    }
   }
 }

@@ -46,6 +46,17 @@ pub proof fn squares_add_up(a: Int, b: Int) {
   claim squared(a) + squared(b) <= squared(a + b)
 }
 
+// Two cuttings that have a run of bounds in common get the same squares from it.
+pub proof fn same_run(ruler: Ruler, a: [Int], a_from: Int, b: [Int], b_from: Int, count: Int) {
+  require 0 <= a_from, 0 <= b_from, 0 <= count, a_from + count < a.size, b_from + count < b.size
+  require every i in a_from..a_from + count + 1 { a[i] == b[i - a_from + b_from] }
+  claim squares_to(ruler, a, a_from + count) - squares_to(ruler, a, a_from)
+    == squares_to(ruler, b, b_from + count) - squares_to(ruler, b, b_from)
+  decreases count
+
+  if count > 0 { same_run(ruler, a, a_from, b, b_from, count - 1) }
+}
+
 // No cutting into as many pieces that keeps the limit is more even.
 pub spec fn is_most_even(ruler: Ruler, limit: Int, bounds: [Int]) -> Bool {
   every other: List<Int> {

@@ -1,6 +1,6 @@
 // Makes a cutting with an exact number of pieces, from one that has too few and one that has too
 // many.
-import ./costs { cost, is_cheapest, squared, squares, squares_to, total_at }
+import ./costs { cost, is_cheapest, same_run, squared, squares, squares_to, total_at }
 import ./ruler { Ruler }
 
 part proofs/splicing

@@ -21,21 +21,7 @@ pub fn best_cutting(ruler: Ruler, count: Int) -> List<Int> fails Problem {
     }
   }
 
-  // Any cutting that's no heavier than one of the result's pieces is no more even.
-  claim if succeeds {
-    every other: List<Int> {
-      every i in 1..result.size {
-        if other.size == result.size
-            and ruler.is_cutting(
-              other,
-              total_at(ruler, result[i]) - total_at(ruler, result[i - 1]),
-            ) {
-          squares(ruler, result) <= squares(ruler, other)
-        }
-      }
-    }
-  }
-
+  claim if succeeds { is_evenest(ruler, result) }
   claim if fails problem { is_count_out_of_reach(ruler, problem, count) }
 
   finest = cut_everywhere(ruler)
@@ -95,6 +81,19 @@ fn fits(ruler: Ruler, count: Int, limit: Int) -> Bool {
 
 spec fn can_fit(ruler: Ruler, count: Int, limit: Int) -> Bool {
   any bounds: List<Int> { ruler.is_cutting(bounds, limit) and bounds.size - 1 <= count }
+}
+
+// A cutting into as many pieces is no more even, unless it has a piece that's heavier than them
+// all.
+pub spec fn is_evenest(ruler: Ruler, bounds: [Int]) -> Bool {
+  every other: List<Int> {
+    every i in 1..bounds.size {
+      weight = total_at(ruler, bounds[i]) - total_at(ruler, bounds[i - 1])
+      if other.size == bounds.size and ruler.is_cutting(other, weight) {
+        squares(ruler, bounds) <= squares(ruler, other)
+      }
+    }
+  }
 }
 
 pub spec fn is_count_out_of_reach(ruler: Ruler, problem: Problem, count: Int) -> Bool {

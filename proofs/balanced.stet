@@ -24,6 +24,31 @@ proof fn ruler_always_agrees(ruler: Ruler, weights: [Int], required: [Int], bann
   }
 }
 
+spec fn lie_between<T>(ruler: Ruler, bounds: [Int], pieces: [Piece<T>]) -> Bool {
+  bounds.size == pieces.size + 1 and every i, piece in pieces {
+    piece.start == bounds[i]
+      and piece.weight == total_at(ruler, bounds[i + 1]) - total_at(ruler, bounds[i])
+  }
+}
+
+proof fn pieces_agree<T>(
+  ruler: Ruler,
+  bounds: [Int],
+  pieces: [Piece<T>],
+  weights: [Int],
+  required: [Int],
+  banned: [Int],
+) {
+  require ruler.describes(weights, required, banned), ruler.is_cutting(bounds, ruler.total())
+  require lie_between(ruler, bounds, pieces)
+  claim every i, piece in pieces { piece.weight == weights[bounds[i]..bounds[i + 1]].sum() }
+  claim every place in 1..weights.size {
+    if required.has(place) { pieces.any(piece => piece.start == place) }
+  } by {
+    prove pieces[bound_index(ruler, bounds, place, 0)].start == place
+  }
+}
+
 // Finds a required place among the bounds, searching on from the index `from`.
 spec fn bound_index(ruler: Ruler, bounds: [Int], place: Int, from: Int) -> Int {
   require ruler.is_cutting(bounds, ruler.total()), 0 <= from < bounds.size
@@ -65,14 +90,115 @@ proof fn squares_agree_to(
 }
 
 proof fn pieces_have_squares<T>(ruler: Ruler, bounds: [Int], pieces: [Piece<T>], count: Int) {
-  require bounds.size == pieces.size + 1, 0 <= count <= pieces.size
-  require every i, piece in pieces {
-    piece.weight == total_at(ruler, bounds[i + 1]) - total_at(ruler, bounds[i])
-  }
-
+  require lie_between(ruler, bounds, pieces), 0 <= count <= pieces.size
   claim pieces[..count].sum(piece => piece.weight * piece.weight)
     == squares_to(ruler, bounds, count)
   decreases count
 
   if count > 0 { pieces_have_squares(ruler, bounds, pieces, count - 1) }
+}
+
+// The weight of the heavier piece on either side of a cut at `place`.
+spec fn heavier_side(ruler: Ruler, start: Int, place: Int, end: Int) -> Int {
+  max(
+    total_at(ruler, place) - total_at(ruler, start),
+    total_at(ruler, end) - total_at(ruler, place),
+  )
+}
+
+proof fn pieces_are_fair<T>(
+  ruler: Ruler,
+  bounds: [Int],
+  pieces: [Piece<T>],
+  weights: [Int],
+  required: [Int],
+  banned: [Int],
+) {
+  require ruler.describes(weights, required, banned), ruler.is_cutting(bounds, ruler.total())
+  require lie_between(ruler, bounds, pieces), is_evenest(ruler, bounds)
+  claim is_each_cut_fair(pieces, weights, required, banned)
+
+  prove every i in 1..pieces.size {
+    every place in bounds[i - 1] + 1..bounds[i + 1] {
+      if not required.has(bounds[i]) and not banned.has(place) {
+        max(weights[bounds[i - 1]..place].sum(), weights[place..bounds[i + 1]].sum())
+          >= max(pieces[i - 1].weight, pieces[i].weight)
+      }
+    }
+  } by {
+    prove ruler.is_piece(bounds[i - 1], bounds[i], ruler.total())
+    prove ruler.is_piece(bounds[i], bounds[i + 1], ruler.total())
+    cut_should_stay(ruler, bounds, i, place)
+    ruler_weighs(ruler, weights, required, banned, bounds[i - 1], place)
+    ruler_weighs(ruler, weights, required, banned, place, bounds[i + 1])
+  }
+}
+
+proof fn ruler_weighs(
+  ruler: Ruler,
+  weights: [Int],
+  required: [Int],
+  banned: [Int],
+  start: Int,
+  end: Int,
+) {
+  require ruler.describes(weights, required, banned), 0 <= start <= end <= weights.size
+  claim weights[start..end].sum() == total_at(ruler, end) - total_at(ruler, start)
+}
+
+// Moving the cut to a fairer place would give a cutting that's no heavier, and more even.
+proof fn cut_should_stay(ruler: Ruler, bounds: [Int], i: Int, place: Int) {
+  require ruler.is_cutting(bounds, ruler.total()), is_evenest(ruler, bounds)
+  require 1 <= i < bounds.size - 1, bounds[i - 1] < place < bounds[i + 1]
+  require ruler.marks[bounds[i]] != :required, ruler.marks[place] != :banned
+  claim heavier_side(ruler, bounds[i - 1], place, bounds[i + 1])
+    >= heavier_side(ruler, bounds[i - 1], bounds[i], bounds[i + 1])
+
+  (start, end) = (bounds[i - 1], bounds[i + 1])
+  if heavier_side(ruler, start, place, end) < heavier_side(ruler, start, bounds[i], end) {
+    moved = bounds.with_item_at(i, place)
+    top = heaviest_to(ruler, bounds, bounds.size - 1)
+    prove ruler.is_cutting(moved, total_at(ruler, bounds[top]) - total_at(ruler, bounds[top - 1]))
+    same_run(ruler, moved, 0, bounds, 0, i - 1)
+    same_run(ruler, moved, i + 1, bounds, i + 1, bounds.size - 2 - i)
+    fairer_is_more_even(
+      total_at(ruler, start),
+      total_at(ruler, place),
+      total_at(ruler, bounds[i]),
+      total_at(ruler, end),
+    )
+    prove squares_to(ruler, moved, i + 1) < squares_to(ruler, bounds, i + 1)
+    prove squares(ruler, bounds) <= squares(ruler, moved)
+  }
+}
+
+proof fn fairer_is_more_even(start: Int, fair: Int, unfair: Int, end: Int) {
+  require max(fair - start, end - fair) < max(unfair - start, end - unfair)
+  claim squared(fair - start) + squared(end - fair)
+    < squared(unfair - start) + squared(end - unfair)
+
+  (step, lean) = (unfair - fair, unfair + fair - start - end)
+  prove (step > 0 and lean > 0) or (step < 0 and lean < 0)
+  same_signs(step, lean)
+}
+
+proof fn same_signs(a: Int, b: Int) {
+  require (a > 0 and b > 0) or (a < 0 and b < 0)
+  claim a * b > 0
+}
+
+// The index of the bound that ends the heaviest of the first `count` pieces.
+spec fn heaviest_to(ruler: Ruler, bounds: [Int], count: Int) -> Int {
+  require 1 <= count < bounds.size
+  claim 1 <= result <= count and every i in 1..count + 1 {
+    total_at(ruler, bounds[i]) - total_at(ruler, bounds[i - 1])
+      <= total_at(ruler, bounds[result]) - total_at(ruler, bounds[result - 1])
+  }
+
+  decreases count
+
+  if count == 1 { return 1 }
+  top = heaviest_to(ruler, bounds, count - 1)
+  last = total_at(ruler, bounds[count]) - total_at(ruler, bounds[count - 1])
+  if last > total_at(ruler, bounds[top]) - total_at(ruler, bounds[top - 1]) { count } else { top }
 }

@@ -10,17 +10,6 @@ spec fn can_change_over(few: [Int], many: [Int], lacking: Int, at: Int) -> Bool 
     and many[at + lacking] <= few[at]
 }
 
-// Two cuttings that have a run of bounds in common get the same squares from it.
-proof fn same_run(ruler: Ruler, a: [Int], a_from: Int, b: [Int], b_from: Int, count: Int) {
-  require 0 <= a_from, 0 <= b_from, 0 <= count, a_from + count < a.size, b_from + count < b.size
-  require every i in a_from..a_from + count + 1 { a[i] == b[i - a_from + b_from] }
-  claim squares_to(ruler, a, a_from + count) - squares_to(ruler, a, a_from)
-    == squares_to(ruler, b, b_from + count) - squares_to(ruler, b, b_from)
-  decreases count
-
-  if count > 0 { same_run(ruler, a, a_from, b, b_from, count - 1) }
-}
-
 proof fn squares_of_join(ruler: Ruler, head: [Int], head_end: Int, tail: [Int], tail_start: Int) {
   require 1 <= head_end <= head.size, 0 <= tail_start < tail.size
   claim squares(ruler, head[..head_end] + tail[tail_start..])
