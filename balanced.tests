@@ -34,8 +34,8 @@ test "the fewest pieces are what trying every cutting finds" (entries: Entries, 
     expect fewest(given.weights, limit, given.required, given.banned) == count
   } else {
     expect fewest(given.weights, limit, given.required, given.banned) fails :stretch_too_heavy(
-      _, _, _,
-    )
+      start, end, weight,
+    ) and given.first_heavy_stretch(limit) == (Int(start), Int(end), weight)
   }
 }
 

@@ -41,6 +41,20 @@ pub fn Case.cuttings(self) -> List<List<Int>> {
   found
 }
 
+// Returns the first run of items that can't be cut apart and is over the limit, with its weight.
+pub fn Case.first_heavy_stretch(self, limit: Int) -> (Int, Int, Int)? {
+  var start = 0
+  for end in 1..=@weights.size {
+    if end < @weights.size and @banned.has(end) { continue }
+
+    weight = @weights[start..end].sum()
+    if weight > limit { return (start, end, weight) }
+    start = end
+  }
+
+  none
+}
+
 // The weights may be nearly all the same, or widely spread, with or without a few huge ones.
 pub fn Case.random(seed: u64, most_items: Int) -> Case {
   var rng = random.new(seed), made = Case { weights: [], required: [], banned: [] }
