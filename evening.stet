@@ -45,6 +45,8 @@ pub fn even_out(
     invariant 0 <= low <= price < high
     invariant price <= squared(ruler.total()) and high <= squared(ruler.total()) + 1
     invariant is_cheapest(ruler, limit, high, few) or price == squared(ruler.total())
+
+    // Just below the range is the price that bought `many`, so no saving falls short of the range.
     invariant is_bought_below(ruler, limit, low, many)
     decreases high - low
 

@@ -5,8 +5,7 @@
 // that may yet be the best wait in a queue, in the order in which their turns come, and one pass is
 // enough.
 
-// balanced.stet's line covers this module too, but without this one `stet add` reports a guard
-// here.
+// balanced.stet's line covers this module, but without its own, `stet add` reports a guard here.
 must not panic
 
 import ./costs { is_cheapest, squared, squares_add_up, squares_to, total_at }
@@ -50,6 +49,7 @@ fn best_starts(ruler: Ruler, limit: Int, price: i128) -> List<Int> {
   spec var floor = 0
   proof lone_start_wins(ruler, limit, price, queue.items(), floor)
   for place in 1..ruler.totals.size {
+    // The places so far have their best starts, and the queue has the best for any place to come.
     invariant starts.size == ruler.totals.size and are_starts(ruler, limit, price, starts, place)
     invariant is_queue(ruler, limit, price, queue.items(), place)
     invariant floor <= ruler.totals[place - 1]
@@ -61,7 +61,6 @@ fn best_starts(ruler: Ruler, limit: Int, price: i128) -> List<Int> {
     }
 
     total = ruler.totals[place]
-    prove total <= queue[queue.size - 1].until
     spec waiting = queue.items()
     drop_past_turns(edit queue, total)
     spec current = queue.items()
@@ -84,7 +83,6 @@ fn best_starts(ruler: Ruler, limit: Int, price: i128) -> List<Int> {
     if ruler.marks[place] == :required {
       queue.clear()
       queue.push_back(next)
-      proof lone_start_wins(ruler, limit, price, queue.items(), total)
     } else if queue[queue.size - 1].total < total {
       make_way(edit queue, next, price)
       spec shortened = queue.items()

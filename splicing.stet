@@ -15,10 +15,7 @@ pub fn splice(ruler: Ruler, limit: Int, few: [Int], many: [Int], count: Int) -> 
   claim any rest: List<Int> { are_traded(ruler, limit, few, many, result, rest) }
 
   lacking = count - (few.size - 1)
-  if lacking == 0 {
-    prove are_traded(ruler, limit, few, many, few, many)
-    return few
-  }
+  if lacking == 0 { return few }
 
   var at = 1
   while many[at + lacking] > few[at] {

@@ -47,8 +47,6 @@ pub fn spans_of(ruler: Ruler, bounds: [Int]) -> List<Span> {
   var spans = List<Span>()
   spans.reserve(bounds.size - 1)
   for i in 1..bounds.size {
-    invariant spans.all(span => span.end < ruler.totals.size)
-
     (start, end) = (bounds[i - 1], bounds[i])
     spans.push(Span { start, end, weight: ruler.totals[end] - ruler.totals[start] })
   }

@@ -127,10 +127,8 @@ proof fn pieces_are_fair<T>(
     }
   } by {
     prove ruler.is_piece(bounds[i - 1], bounds[i], ruler.total())
-    prove ruler.is_piece(bounds[i], bounds[i + 1], ruler.total())
     cut_should_stay(ruler, bounds, i, place)
     ruler_weighs(ruler, weights, required, banned, bounds[i - 1], place)
-    ruler_weighs(ruler, weights, required, banned, place, bounds[i + 1])
   }
 }
 
@@ -167,7 +165,6 @@ proof fn cut_should_stay(ruler: Ruler, bounds: [Int], i: Int, place: Int) {
       total_at(ruler, bounds[i]),
       total_at(ruler, end),
     )
-    prove squares_to(ruler, moved, i + 1) < squares_to(ruler, bounds, i + 1)
     prove squares(ruler, bounds) <= squares(ruler, moved)
   }
 }
@@ -179,12 +176,6 @@ proof fn fairer_is_more_even(start: Int, fair: Int, unfair: Int, end: Int) {
 
   (step, lean) = (unfair - fair, unfair + fair - start - end)
   prove (step > 0 and lean > 0) or (step < 0 and lean < 0)
-  same_signs(step, lean)
-}
-
-proof fn same_signs(a: Int, b: Int) {
-  require (a > 0 and b > 0) or (a < 0 and b < 0)
-  claim a * b > 0
 }
 
 // The index of the bound that ends the heaviest of the first `count` pieces.

@@ -6,11 +6,7 @@ proof fn squares_within_total(ruler: Ruler, limit: Int, bounds: [Int], count: In
   claim squares_to(ruler, bounds, count) <= squared(total_at(ruler, bounds[count]))
   decreases count
 
-  if count > 0 {
-    squares_within_total(ruler, limit, bounds, count - 1)
-    before = total_at(ruler, bounds[count - 1])
-    squares_add_up(before, total_at(ruler, bounds[count]) - before)
-  }
+  if count > 0 { squares_within_total(ruler, limit, bounds, count - 1) }
 }
 
 // Up to any of its bounds, `finest` has no more squares than `other` would if it stopped there.
@@ -26,8 +22,6 @@ proof fn finest_stays_below(ruler: Ruler, limit: Int, finest: [Int], other: [Int
     finest_stays_below(ruler, limit, finest, other, i, j - 1)
   } else if i > 0 {
     finest_stays_below(ruler, limit, finest, other, i - 1, j)
-    before = total_at(ruler, finest[i - 1])
-    squares_add_up(before - total_at(ruler, other[j]), total_at(ruler, finest[i]) - before)
   }
 }
 
@@ -88,12 +82,4 @@ proof fn splice_is_most_even(
   require is_cheapest(ruler, limit, price, few), cost(ruler, price, many) == cost(ruler, price, few)
   require any rest: List<Int> { are_traded(ruler, limit, few, many, spliced, rest) }
   claim is_most_even(ruler, limit, spliced)
-
-  prove every rest: List<Int> {
-    if are_traded(ruler, limit, few, many, spliced, rest) {
-      cost(ruler, price, spliced) <= cost(ruler, price, few)
-    }
-  } by {
-    prove cost(ruler, price, few) <= cost(ruler, price, rest)
-  }
 }

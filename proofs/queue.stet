@@ -115,8 +115,6 @@ proof fn wins_its_turn(
     via(ruler, limit, price, queue[i].place, total),
     via(ruler, limit, price, rival, total),
   )
-
-  prove beats(ruler, limit, price, queue[i].place, rival, total, place)
 }
 
 // A queue starts again at each required cut, where no earlier place is a rival.
@@ -124,11 +122,6 @@ proof fn lone_start_wins(ruler: Ruler, limit: Int, price: Int, queue: [Start], f
   require queue.size == 1, queue[0].place < ruler.marks.size
   require ruler.marks[queue[0].place] == :required
   claim turns_are_right(ruler, limit, price, queue, queue[0].place + 1, floor)
-
-  place = queue[0].place
-  prove every total in floor..queue[0].until + 1 {
-    every rival in 0..place + 1 { beats(ruler, limit, price, place, rival, total, place + 1) }
-  }
 }
 
 proof fn banned_place_is_no_rival(
@@ -150,10 +143,6 @@ proof fn banned_place_is_no_rival(
           beats(ruler, limit, price, queue[i].place, rival, total, place + 1)
         }
       }
-    }
-  } by {
-    if is_open(ruler, rival, place + 1) and total - total_at(ruler, rival) <= limit {
-      wins_its_turn(ruler, limit, price, queue, place, floor, i, total, rival)
     }
   }
 }
@@ -180,21 +169,6 @@ proof fn past_turns_can_go(
   require turns_are_right(ruler, limit, price, before, place, floor), floor <= now
   require is_rest_of(before, queue, now)
   claim turns_are_right(ruler, limit, price, queue, place, now)
-
-  prove every i in 0..queue.size {
-    every total in now..queue[i].until + 1 {
-      every rival in 0..place {
-        if is_turn(queue, i, total) {
-          beats(ruler, limit, price, queue[i].place, rival, total, place)
-        }
-      }
-    }
-  } by {
-    if is_open(ruler, rival, place) and total - total_at(ruler, rival) <= limit {
-      at = before.size - queue.size + i
-      wins_its_turn(ruler, limit, price, before, place, floor, at, total, rival)
-    }
-  }
 }
 
 proof fn front_is_best(ruler: Ruler, limit: Int, price: Int, queue: [Start], place: Int) {
@@ -205,13 +179,6 @@ proof fn front_is_best(ruler: Ruler, limit: Int, price: Int, queue: [Start], pla
 
   total = ruler.totals[place]
   bill = via(ruler, limit, price, queue[0].place, total)
-  prove every rival in 0..place {
-    if ruler.is_piece(rival, place, limit) {
-      is_no_worse(bill, via(ruler, limit, price, rival, total))
-    }
-  } by {
-    wins_its_turn(ruler, limit, price, queue, place, total, 0, total, rival)
-  }
 
   least_is_reached(ruler, limit, price, bill, place, place)
   least_among_is_least(ruler, limit, price, queue[0].place, place, place)
@@ -293,6 +260,8 @@ proof fn win_end_divides(earlier: Start, later: Start, price: Int, total: Int) {
   lead = bill_of(later, price).amount - bill_of(earlier, price).amount
   gap = later.total - earlier.total
   twice_past = 2 * total - earlier.total - later.total
+
+  // The two squares differ by a straight line, so they cross only once.
   prove squared(total - earlier.total) - squared(total - later.total) == gap * twice_past
   prove (gap * twice_past <= lead) == (twice_past <= lead / gap)
 }

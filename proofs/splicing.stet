@@ -18,7 +18,6 @@ proof fn squares_of_join(ruler: Ruler, head: [Int], head_end: Int, tail: [Int], 
       + (squares(ruler, tail) - squares_to(ruler, tail, tail_start))
 
   joined = head[..head_end] + tail[tail_start..]
-  same_run(ruler, joined, 0, head, 0, head_end - 1)
   same_run(ruler, joined, head_end, tail, tail_start, tail.size - 1 - tail_start)
 }
 
@@ -27,6 +26,7 @@ proof fn overlap_is_more_even(a: Int, b: Int, c: Int, d: Int) {
   require a <= b <= c <= d
   claim squared(c - a) + squared(d - b) <= squared(d - a) + squared(c - b)
 
+  // The two sides differ by twice this.
   prove (b - a) * (d - c) >= 0
 }
 
