@@ -61,16 +61,32 @@ you ask for. In test/large.stet, it takes from 0.05 to 0.8 seconds on a million 
   your whole list, and each has the right weight.
 - Every required cut is made, and no banned one is.
 - No allowed cutting into that many pieces has a lighter heaviest piece.
+- Of the cuttings that are as light, none has a lower sum of squared weights. So no cut could be
+  moved to lighten the heavier of the two pieces beside it.
 - The number from `fewest_pieces` is enough for the limit, and no smaller one is. Passing it to
   `split` gives pieces that keep the limit.
 - A call is refused exactly when its input is invalid or its demands can't be met, and what the
   `Problem` says about your input is true.
+- Every call ends, and no index, sum or division in the package can panic.
 
-The proofs cover calls that return or are refused. They're checked for lists of Int and, for
-`split`, of Text (proved.stet).
+### Where the proofs stop
+- **Weight functions.** The proofs cover any weight function that has no effects, and so always
+  gives an item the same weight. proved.stet does that by passing one that nothing is known about.
+  They don't cover one that keeps state or reads a file, or one that panics or never returns.
+- **Item types.** They're checked for lists of Int and of Text, and for the demo's records with its
+  own weight function. That the two calls agree is checked for Int. The package only weighs your
+  items and slices your list, but to have a rule proved for your own type, claim it on your function
+  that calls the package, as test/user.sh does.
+- **Ruling out panics in your program.** `claim never panics` and `claim terminates` can be proved
+  of a function that calls the package. A `must not panic` line in your program is still rejected.
+- **Time and memory.** Nothing is proved of how long a call takes, or that memory doesn't run out.
 
 ## What's only tested
-- That the pieces are the most even. They're compared with every cutting of up to 9 items, also with
-  totals near the largest Int, and with a textbook table for up to 40.
-- That every call ends, without a panic. Some indexes and sums are checked at run time.
+- That a weight function is called once for each item, in order, and that one which keeps state gets
+  the right pieces for the weights that it gave.
+- Which problem is reported when there are several.
 - The wording of the messages.
+- The speed, which test/large.stet prints but sets no limit on.
+
+The tests also compare `split` with every cutting of up to 9 items, and with a textbook table for up
+to 200, both with small weights and with totals near the largest Int.
