@@ -66,7 +66,7 @@ you ask for. In test/large.stet, it takes from 0.05 to 0.8 seconds on a million 
 - The number from `fewest_pieces` is enough for the limit, and no smaller one is. Passing it to
   `split` gives pieces that keep the limit.
 - A call is refused exactly when its input is invalid or its demands can't be met, and what the
-  `Problem` says about your input is true.
+  `Problem` says about your input is true. A stretch that's too heavy is named whole.
 - Every call ends, and no index, sum or division in the package can panic.
 
 ### Where the proofs stop

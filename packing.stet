@@ -100,6 +100,8 @@ pub spec fn is_heavy_stretch(ruler: Ruler, problem: Problem, limit: Int) -> Bool
   problem is :stretch_too_heavy(start, end, weight)
     and start < end < ruler.totals.size
     and (every place in start + 1..end { ruler.marks[place] == :banned })
+    and ruler.marks[start] != :banned
+    and ruler.marks[end] != :banned
     and weight == ruler.totals[end] - ruler.totals[start]
     and weight > limit
 }

@@ -61,6 +61,7 @@ pub spec fn names_impossible_count(
 }
 
 // Whether the problem points at items that can't be cut apart, and that weigh more than the limit.
+// It has to name all of them, or raising the limit to their weight might not be enough for them.
 pub spec fn names_heavy_stretch(
   problem: Problem,
   weights: [Int],
@@ -70,6 +71,8 @@ pub spec fn names_heavy_stretch(
   problem is :stretch_too_heavy(start, end, weight)
     and start < end <= weights.size
     and (every place in start + 1..end { banned.has(place) })
+    and (start == 0 or not banned.has(start))
+    and (end == weights.size or not banned.has(end))
     and weight == weights[start..end].sum()
     and weight > limit
 }
