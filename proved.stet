@@ -2,6 +2,7 @@
 // and weight functions that the package gives it, so this gives it numbers and texts, and weighs
 // them on a scale that could say anything.
 import ./balanced { Piece, fewest_pieces, split }
+import ./terms { is_allowed, is_valid_input, is_within }
 
 // Nothing provides this port, so a proof knows only that the same item always weighs the same. That
 // makes it stand for every weight function that has no effects.
@@ -34,10 +35,21 @@ pub fn split_under(
   required: [Int],
   banned: [Int],
 ) -> List<Piece<Int>>? {
+  spec weights = numbers.map(Scale.weigh_number)
+
   claim succeeds
     and if result is some(pieces) {
       every piece in pieces { piece.weight <= limit }
     }
+
+  // It only gives up when no cutting would keep the limit, or the input is invalid.
+  claim every bounds: List<Int> {
+    if is_valid_input(weights, required, banned)
+        and is_allowed(bounds, numbers.size, required, banned)
+        and is_within(bounds, weights, limit) {
+      succeeds and result is not none
+    }
+  }
 
   count = fewest_pieces(numbers, limit, Scale.weigh_number, required, banned) catch _ {
     return none
