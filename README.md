@@ -76,9 +76,12 @@ you ask for. In test/large.stet, it takes from 0.05 to 0.8 seconds on a million 
 - **Item types.** They're checked for lists of Int and of Text, and for the demo's records with its
   own weight function. That the two calls agree is checked for Int. The package only weighs your
   items and slices your list, but to have a rule proved for your own type, claim it on your function
-  that calls the package, as test/user.sh does.
+  that calls the package, as test/user.sh does. To claim that the pieces are the lightest or the
+  most even, copy the definitions that you need from terms.stet, which you can't import.
 - **Ruling out panics in your program.** `claim never panics` and `claim terminates` can be proved
-  of a function that calls the package. A `must not panic` line in your program is still rejected.
+  of a function that calls the package. A `must not panic` line in your program is accepted for
+  `fewest_pieces`, but rejected for `split`. There, write `must only panic explicitly`, and put
+  `claim never panics` on the function that calls it.
 - **Time and memory.** Nothing is proved of how long a call takes, or that memory doesn't run out.
 
 ## What's only tested

@@ -14,6 +14,8 @@ if grep -E 'unproved|may not terminate' ../added; then exit 1; fi
 
 rm -f src/*.tests
 cat > src/main.stet <<'END'
+must only panic explicitly
+
 import books/balanced
 
 data Chapter { title: Text, pages: u16 }
@@ -45,3 +47,16 @@ fn main() {
 END
 stet prove --thorough
 test "$(stet run src/main.stet)" = "2 1"
+
+# A program that calls only fewest_pieces can rule out panics altogether.
+cat > src/main.stet <<'END'
+must not panic
+
+import books/balanced
+
+fn main() {
+  days = balanced.fewest_pieces([21, 17], 30, pages => pages) catch _ { return }
+  Console.print("{days}")
+}
+END
+stet prove --thorough
