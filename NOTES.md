@@ -5,6 +5,13 @@
   piece weights (the least variance), among the cuttings whose heaviest piece is the lightest
   possible. Unlike the gap between the heaviest and the lightest, that still evens out the rest when
   one huge item or one required cut fixes both extremes.
+- **Should ties be spread out?** Here only the weights count, and not their order or the number of
+  items. So 45 equal chapters over 30 days come out as 15 days of one and then 15 days of two, and
+  12 weightless items in 4 pieces as 1, 1, 1 and 9. The alternative is a third rule, which would
+  choose among equally even cuttings by mixing light and heavy pieces, or by sharing out the items.
+- **Should a total that's too large for an Int be refused, when each piece would fit?** Here it is,
+  so an item can't be given the largest Int to keep it alone. The alternative is to work in wider
+  numbers, and refuse only a piece that's too large.
 - **Can a "whole-number weight" be negative?** Here it can be zero, and a negative one is refused.
 - **Is a cut at the very start or end of the list a mistake?** Here it may be required or banned,
   and has no effect, so that "cut before each book" needs no exception for the first book.
