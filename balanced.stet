@@ -2,6 +2,9 @@
 //
 // Cuts are named by place. Place p is just before items[p], so a cut there starts a piece with that
 // item. A place may be anything from 0 to items.size, but the two ends have no effect.
+//
+// Pieces may have unequal room. The first piece has rooms[0], and so on, starting again when the
+// rooms run out. With none, every room is 1. A piece's load is its weight divided by its room.
 
 pub module
 
@@ -10,8 +13,9 @@ must terminate
 must be proved
 
 import ./costs { same_run, squared, squares, squares_to, total_at }
-import ./packing
 import ./problem
+import ./reaching
+import ./rooms { Rooms }
 import ./ruler { Ruler }
 import ./splitting { is_evenest }
 import ./terms {
@@ -102,13 +106,14 @@ pub fn split<T>(
   pieces
 }
 
-// Returns the fewest pieces that the items can be cut into, if none may weigh more than the limit.
+// Returns the fewest pieces that the items can be cut into, if no load may be over the limit.
 pub fn fewest_pieces<T>(
   items: [T],
   limit: Int,
   weight_of: fn(T) -> Int,
   required: [Int] = [],
   banned: [Int] = [],
+  rooms: [Int] = [],
 ) -> Size fails Problem {
   spec weights = items.map(weight_of)
 
@@ -140,7 +145,7 @@ pub fn fewest_pieces<T>(
 
   ruler = Ruler.new(items.map(weight_of), required, banned)
   proof ruler_agrees(ruler, weights, required, banned, limit)
-  packing.pack(ruler, limit).size - 1
+  reaching.fewest_pieces(ruler, Rooms.new(rooms), limit)
 }
 
 // The pieces follow one another through the whole list, none is empty, and each has the right

@@ -114,3 +114,37 @@ fn Case.least_score(self, count: Int, limit: Int, with_piece: fn(i128, i128) -> 
 
   scores[size]
 }
+
+pub type SmallRoom = Int where 1 <= it <= 6
+pub type SmallRooms = List<SmallRoom> where it.size <= 4
+
+pub fn room_at(rooms: [Int], piece: Int) -> Int {
+  if rooms.is_empty() { 1 } else { rooms[piece % rooms.size] }
+}
+
+// The rooms may be close together or far apart, and there may be more of them than there are items.
+pub fn random_rooms(seed: u64) -> List<Int> {
+  var rng = random.new(seed +% 1)
+  spread = [2, 4, 30, 1000][rng.below(4)]
+  List.filled_by([2, 3, 7, 50][rng.below(4)], _ => 1 + rng.below(spread))
+}
+
+// For each count from 0 up, returns all the places that that many pieces reach within the limit.
+pub fn Case.places_reached(self, limit: Int, rooms: [Int]) -> List<List<Int>> {
+  size = @weights.size
+  var rounds: List<List<Int>> = [[0]]
+  for piece in 0..size {
+    var ends = Set<Int>()
+    for start in rounds[piece] {
+      for end in start + 1..=size {
+        if @weights[start..end].sum() > i128(limit) * room_at(rooms, piece) { break }
+        if end == size or not @banned.has(end) { ends.add(end) }
+        if @required.has(end) { break }
+      }
+    }
+
+    rounds.push(ends.keys())
+  }
+
+  rounds
+}

@@ -1,0 +1,28 @@
+// A caller's rooms, checked, and the loads that are measured against them.
+import ./problem { Problem }
+
+pub type Room = Int where it >= 1
+
+// The pieces take these rooms in turn, starting again when they run out.
+pub type Rooms { pub readonly cycle: List<Room> } where cycle.size >= 1
+
+pub fn Rooms.new(rooms: [Int]) -> Rooms fails Problem {
+  var cycle = List<Room>()
+  for index, room in rooms {
+    if room < 1 { fail :room_below_one(index, room) }
+    cycle.push(room)
+  }
+
+  if cycle.is_empty() { cycle.push(1) }
+  Rooms { cycle }
+}
+
+// The fraction weight / room.
+pub data Load { weight: Int, room: Room }
+
+// The most that a piece with this room may weigh, without going over the load. No piece weighs less
+// than 0 or more than an Int holds, so -1 allows none, and the largest Int allows them all.
+pub fn Load.limit_for(self, room: Room) -> Int {
+  if @weight < 0 { return -1 }
+  Int(min(i128(@weight) * room / @room, i128(Int.max_value())))
+}
