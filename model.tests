@@ -1,4 +1,5 @@
 // Slow models of the spec, which call nothing of the package's.
+import big { Integer }
 import random
 
 // What's demanded of the place just before an item. Most places are left alone.
@@ -147,4 +148,25 @@ pub fn Case.places_reached(self, limit: Int, rooms: [Int]) -> List<List<Int>> {
   }
 
   rounds
+}
+
+// An exact fraction, which is never reduced.
+pub data Fraction { top: Integer, bottom: Integer }
+
+pub fn Fraction.new(top: i128, bottom: Int) -> Fraction {
+  Fraction { top: Integer.from_i128(top), bottom: Integer.from_int(bottom) }
+}
+
+pub fn Fraction.compare(self, other: Fraction) -> Int {
+  @top.mul(other.bottom).compare(other.top.mul(@bottom))
+}
+
+pub fn highest_load(weights: [Int], rooms: [Int]) -> Fraction {
+  var highest = Fraction(0, 1)
+  for i, weight in weights {
+    load = Fraction(weight, room_at(rooms, i))
+    if load.compare(highest) > 0 { highest = load }
+  }
+
+  highest
 }

@@ -10,8 +10,7 @@ import ./ruler { Ruler }
 import ./track { Track }
 
 pub fn fewest_pieces(ruler: Ruler, rooms: Rooms, limit: Int) -> Size fails Problem {
-  load = Load { weight: limit, room: 1 }
-  limits = rooms.cycle.map(room => load.limit_for(room))
+  limits = Load { weight: limit, room: 1 }.limits_for(rooms.cycle)
   var highest = limits[0]
   for own in limits { highest = max(highest, own) }
 

@@ -26,3 +26,9 @@ pub fn Load.limit_for(self, room: Room) -> Int {
   if @weight < 0 { return -1 }
   Int(min(i128(@weight) * room / @room, i128(Int.max_value())))
 }
+
+pub fn Load.limits_for(self, rooms: [Room]) -> List<Int> { rooms.map(room => @limit_for(room)) }
+
+pub fn Load.is_below(self, other: Load) -> Bool {
+  i128(@weight) * other.room < i128(other.weight) * @room
+}
