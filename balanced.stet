@@ -18,6 +18,7 @@ import ./reaching
 import ./rooms { Rooms }
 import ./ruler { Ruler }
 import ./splitting { is_evenest }
+import ./spreading
 import ./terms {
   is_allowed, is_valid_input, is_within, names_bad_input, names_heavy_stretch,
   names_impossible_count, unevenness,
@@ -28,16 +29,18 @@ part proofs/balanced
 pub type Problem = problem.Problem
 
 // A piece borrows its items from the list that was cut. `start` is the index there of its first.
-pub data Piece<T> { start: Size, items: [T], weight: Int }
+pub data Piece<T> { start: Size, items: [T], weight: Int, room: Int = 1 }
 
-// Cuts the items into `count` pieces, so that the heaviest is as light as possible. Of the cuttings
-// that do that, it returns one with the least sum of squared weights, which is the most even.
+// Cuts the items into `count` pieces, so that the highest load is as low as possible. Of the
+// cuttings that do that, it returns one with the least sum of weight squared divided by room, which
+// is the most even.
 pub fn split<T>(
   items: [T],
   count: Int,
   weight_of: fn(T) -> Int,
   required: [Int] = [],
   banned: [Int] = [],
+  rooms: [Int] = [],
 ) -> List<Piece<T>> fails Problem {
   spec weights = items.map(weight_of)
 
@@ -94,9 +97,12 @@ pub fn split<T>(
 
   ruler = Ruler.new(items.map(weight_of), required, banned)
   proof ruler_always_agrees(ruler, weights, required, banned)
-  bounds = splitting.best_cutting(ruler, count)
-  pieces = splitting.spans_of(ruler, bounds).map(span => {
-    Piece { start: span.start, items: items[span.start..span.end], weight: span.weight }
+  turns = Rooms.new(rooms)
+  bounds = spreading.spread(ruler, turns, count)
+  spans = splitting.spans_of(ruler, bounds)
+  pieces = List.filled_by(spans.size, i => {
+    (span, room) = (spans[i], turns.of(i))
+    Piece { start: span.start, items: items[span.start..span.end], weight: span.weight, room }
   })
 
   proof pieces_agree(ruler, bounds, pieces, weights, required, banned)

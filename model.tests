@@ -161,6 +161,17 @@ pub fn Fraction.compare(self, other: Fraction) -> Int {
   @top.mul(other.bottom).compare(other.top.mul(@bottom))
 }
 
+fn Fraction.plus_square(self, weight: Int, room: Int) -> Fraction {
+  top = @top.mul_int(room).add(@bottom.mul_int(weight).mul_int(weight))
+  Fraction { top, bottom: @bottom.mul_int(room) }
+}
+
+pub fn sum_over_rooms(weights: [Int], rooms: [Int]) -> Fraction {
+  var sum = Fraction(0, 1)
+  for i, weight in weights { sum = sum.plus_square(weight, room_at(rooms, i)) }
+  sum
+}
+
 pub fn highest_load(weights: [Int], rooms: [Int]) -> Fraction {
   var highest = Fraction(0, 1)
   for i, weight in weights {
@@ -169,4 +180,57 @@ pub fn highest_load(weights: [Int], rooms: [Int]) -> Fraction {
   }
 
   highest
+}
+
+// Scales the rooms until one is near the largest Int, and nudges them so that they share few
+// factors.
+pub fn enlarged_rooms(rooms: [Int]) -> List<Int> {
+  scale = (Int.max_value() - rooms.size) / (rooms.max() else 1)
+  List.filled_by(rooms.size, i => rooms[i] * scale + i)
+}
+
+// Returns the lowest possible highest load, and the least sum of squares over rooms within it.
+pub fn Case.best_in_rooms(self, count: Int, rooms: [Int]) -> (Fraction, Fraction)? {
+  highest = try @least_fraction(count, rooms, (score, weight, room) => {
+    load = Fraction(weight, room)
+    if load.compare(score) > 0 { load } else { score }
+  })
+
+  sum = try @least_fraction(count, rooms, (score, weight, room) => {
+    if Fraction(weight, room).compare(highest) > 0 { none } else { score.plus_square(weight, room) }
+  })
+
+  (highest, sum)
+}
+
+// The textbook method again, in fractions. `with_piece` returns none to rule a piece out.
+fn Case.least_fraction(
+  self,
+  count: Int,
+  rooms: [Int],
+  with_piece: fn(Fraction, Int, Int) -> Fraction?,
+) -> Fraction? {
+  size = @weights.size
+  var scores = List<Fraction?>.filled(size + 1, none)
+  scores[0] = Fraction(0, 1)
+  for piece in 0..count {
+    var next = List<Fraction?>.filled(size + 1, none)
+    for end in 1..=size {
+      if end < size and @banned.has(end) { continue }
+
+      for start in reverse 0..end {
+        if scores[start] is some(before)
+            and with_piece(before, @weights[start..end].sum(), room_at(rooms, piece)) is some(score)
+            and not (next[end] is some(best) and best.compare(score) <= 0) {
+          next[end] = score
+        }
+
+        if @required.has(start) { break }
+      }
+    }
+
+    scores = next
+  }
+
+  scores[size]
 }

@@ -17,6 +17,13 @@ pub fn Rooms.new(rooms: [Int]) -> Rooms fails Problem {
   Rooms { cycle }
 }
 
+pub fn Rooms.of(self, piece: Size) -> Room { @cycle[piece % @cycle.size] }
+
+// Whether that many pieces would all have the same room.
+pub fn Rooms.are_equal_for(self, count: Int) -> Bool {
+  every i in 0..min(count, @cycle.size) { @cycle[i] == @cycle[0] }
+}
+
 // The fraction weight / room.
 pub data Load { weight: Int, room: Room }
 

@@ -24,15 +24,21 @@ pub fn best_cutting(ruler: Ruler, count: Int) -> List<Int> fails Problem {
   claim if succeeds { is_evenest(ruler, result) }
   claim if fails problem { is_count_out_of_reach(ruler, problem, count) }
 
+  finest = finest_for(ruler, count)
+
+  // Another cut never makes a piece heavier, so what fits in fewer pieces fits in exactly `count`.
+  limit = lightest_limit(ruler, count)
+  even_out(ruler, limit, pack(ruler, limit), finest, count)
+}
+
+// Refuses a count that no cutting has, and otherwise returns the one that makes every allowed cut.
+pub fn finest_for(ruler: Ruler, count: Int) -> List<Int> fails Problem {
   finest = cut_everywhere(ruler)
   least = pack(ruler, ruler.total()).size - 1
   most = finest.size - 1
   if count < least { fail :too_few_pieces(count, least) }
   if count > most { fail :too_many_pieces(count, most) }
-
-  // Another cut never makes a piece heavier, so what fits in fewer pieces fits in exactly `count`.
-  limit = lightest_limit(ruler, count)
-  even_out(ruler, limit, pack(ruler, limit), finest, count)
+  finest
 }
 
 pub fn spans_of(ruler: Ruler, bounds: [Int]) -> List<Span> {
