@@ -13,18 +13,20 @@ must terminate
 must be proved
 
 import ./costs { same_run, squared, squares, squares_to, total_at }
+import ./packing { is_heavy_stretch }
 import ./problem
-import ./reaching
-import ./rooms { Rooms }
+import ./reaching { is_route, is_unreached_stretch, limit_of, turn_of }
+import ./rooms { Load, Rooms }
 import ./ruler { Ruler }
 import ./splitting { is_evenest }
 import ./spreading
 import ./terms {
-  is_allowed, is_valid_input, is_within, names_bad_input, names_heavy_stretch,
-  names_impossible_count, unevenness,
+  are_valid_rooms, is_allowed, is_allowed_so_far, is_at_most, is_stretch, is_valid_input, is_within,
+  keeps_load, names_bad_input, names_bad_room, names_heavy_stretch, names_impossible_count,
+  names_unreached_stretch, room_of, unevenness,
 }
 
-part proofs/balanced
+part proofs/balanced, proofs/routes
 
 pub type Problem = problem.Problem
 
@@ -130,28 +132,38 @@ pub fn fewest_pieces<T>(
   claim if succeeds {
     any bounds: List<Int> {
       is_allowed(bounds, items.size, required, banned)
-        and is_within(bounds, weights, limit)
+        and keeps_load(bounds, weights, rooms, limit, 1)
         and bounds.size - 1 == result
     }
   }
 
   claim every bounds: List<Int> {
     if is_valid_input(weights, required, banned)
+        and are_valid_rooms(rooms)
         and is_allowed(bounds, items.size, required, banned)
-        and is_within(bounds, weights, limit) {
+        and keeps_load(bounds, weights, rooms, limit, 1) {
       succeeds and result <= bounds.size - 1
     }
   }
 
-  claim if succeeds { is_valid_input(weights, required, banned) }
+  claim if succeeds {
+    is_valid_input(weights, required, banned) and are_valid_rooms(rooms)
+  }
+
   claim if fails why {
     names_bad_input(why, weights, required, banned)
-      or names_heavy_stretch(why, weights, banned, limit)
+      or names_bad_room(why, rooms)
+      or names_heavy_stretch(why, weights, banned, rooms, limit)
+      or names_unreached_stretch(why, weights, required, banned, rooms, limit)
   }
 
   ruler = Ruler.new(items.map(weight_of), required, banned)
-  proof ruler_agrees(ruler, weights, required, banned, limit)
-  reaching.fewest_pieces(ruler, Rooms.new(rooms), limit)
+  turns = Rooms.new(rooms)
+  load = Load { weight: limit, room: 1 }
+  limits = load.limits_for(turns.cycle)
+  proof routes_agree(ruler, turns, load, limits, weights, required, banned, rooms)
+  proof stretches_agree(ruler, turns, load, limits, weights, required, banned, rooms)
+  reaching.fewest_pieces(ruler, limits)
 }
 
 // The pieces follow one another through the whole list, none is empty, and each has the right

@@ -98,10 +98,6 @@ pub spec fn has_fewest(ruler: Ruler, bounds: [Int], limit: Int) -> Bool {
 
 pub spec fn is_heavy_stretch(ruler: Ruler, problem: Problem, limit: Int) -> Bool {
   problem is :stretch_too_heavy(start, end, weight)
-    and start < end < ruler.totals.size
-    and (every place in start + 1..end { ruler.marks[place] == :banned })
-    and ruler.marks[start] != :banned
-    and ruler.marks[end] != :banned
-    and weight == ruler.totals[end] - ruler.totals[start]
+    and ruler.is_stretch(start, end, weight)
     and weight > limit
 }

@@ -3,16 +3,29 @@
 // With unequal rooms, making each piece as long as it can be doesn't work: a piece may have to stop
 // short, so that a heavy item falls in a large room later. So this finds all the places that one
 // piece can reach, then two, and so on.
-import ./packing { pack }
+import ./packing { is_heavy_stretch, pack }
 import ./problem { Problem }
-import ./rooms { Load, Rooms }
 import ./ruler { Ruler }
 import ./track { Track }
 
-pub fn fewest_pieces(ruler: Ruler, rooms: Rooms, limit: Int) -> Size fails Problem {
-  limits = Load { weight: limit, room: 1 }.limits_for(rooms.cycle)
+part proofs/reaching
+
+// The pieces take these limits on their weight in turn.
+pub fn fewest_pieces(ruler: Ruler, limits: [Int]) -> Size fails Problem {
+  require limits.size >= 1
+  claim if succeeds { is_fewest(ruler, limits, result) }
+  claim if fails {
+    every bounds: List<Int> { not is_route(ruler, limits, bounds, ruler.end()) }
+  }
+
+  claim if fails problem {
+    (every limit in limits { is_heavy_stretch(ruler, problem, limit) })
+      or is_unreached_stretch(ruler, limits, problem)
+  }
+
   var highest = limits[0]
   for own in limits { highest = max(highest, own) }
+  proof routes_keep_highest(ruler, limits, highest)
 
   // This also refuses the first stretch that's too heavy for every room.
   packed = pack(ruler, highest)
@@ -20,27 +33,45 @@ pub fn fewest_pieces(ruler: Ruler, rooms: Rooms, limit: Int) -> Size fails Probl
   fewest_in_turn(Track.new(ruler), limits)
 }
 
-// The pieces take these limits on their weight in turn.
 fn fewest_in_turn(track: Track, limits: [Int]) -> Size fails Problem {
-  proved require limits.size >= 1
+  require limits.size >= 1
+  claim if succeeds { is_fewest(track.ruler, limits, result) }
+  claim if fails problem { is_unreached_stretch(track.ruler, limits, problem) }
 
   ruler = track.ruler
-  if ruler.end() == 0 { return 0 }
+  if ruler.end() == 0 {
+    proof first_arrival_is_fewest(ruler, limits, 0, -1)
+    return 0
+  }
 
   // For each turn, `frontiers` has the furthest that a piece has ended in that turn. A place short
   // of it that's reached in a later round was reached then too, so it's only visited once a turn.
   var frontiers = List.filled(limits.size, 0)
   var reached: List<Int> = [0], furthest = 0
   for count in 0..ruler.end() {
+    invariant frontiers.size == limits.size and 0 <= furthest < ruler.end()
+    invariant is_round(ruler, limits, count, reached)
+    invariant are_frontiers(ruler, limits, count, frontiers)
+    invariant stays_within(ruler, limits, count, furthest)
+    invariant any pieces in 0..count + 1 { reaches(ruler, limits, pieces, furthest) }
+
     turn = count % limits.size
+    spec starts = reached
     reached = next_places(track, reached, limits[turn], frontiers[turn])
+    proof next_round(ruler, limits, count, frontiers, starts, reached)
+    proof round_moves_furthest(ruler, limits, count + 1, reached, furthest)
     if reached.last() is some(last) {
-      if last == ruler.end() { return count + 1 }
+      if last == ruler.end() {
+        proof first_arrival_is_fewest(ruler, limits, count + 1, furthest)
+        return count + 1
+      }
+
       frontiers[turn] = last
       furthest = max(furthest, last)
     }
   }
 
+  proof routes_stop(ruler, limits, furthest)
   var end = furthest + 1
   while ruler.marks[end] == :banned { end += 1 }
   fail :stretch_never_fits(furthest, end, ruler.weight(furthest, end))
@@ -49,14 +80,75 @@ fn fewest_in_turn(track: Track, limits: [Int]) -> Size fails Problem {
 // Returns the places past the frontier where a piece from one of the starts may end. Both lists are
 // in order.
 fn next_places(track: Track, starts: [Int], limit: Int, frontier: Int) -> List<Int> {
+  require frontier >= 0, every start in starts { start >= 0 }
+  claim every end in result { 0 <= end < track.ruler.totals.size }
+  claim if are_open_places(track.ruler, starts) {
+    are_ends(track.ruler, starts, limit, result)
+      and has_ends(track.ruler, starts, starts.size, limit, frontier, result)
+  }
+
+  spec is_valid = are_open_places(track.ruler, starts)
   var ends = List<Int>(), seen = frontier
-  for start in starts {
+  for at, start in starts {
+    invariant seen >= frontier
+      and every end in ends { 0 <= end <= seen and end < track.ruler.totals.size }
+    invariant if is_valid { are_ends(track.ruler, starts, limit, ends) }
+    invariant if is_valid { has_ends(track.ruler, starts, at, limit, frontier, ends) }
+    invariant if is_valid and at < starts.size {
+      has_run(track.ruler, ends, max(frontier, starts[at]), seen)
+    }
+
     seen = max(seen, start)
     while seen < track.ruler.end() and track.can_join(start, seen + 1, limit) {
+      invariant seen >= max(frontier, start)
+        and every end in ends { 0 <= end <= seen and end < track.ruler.totals.size }
+      invariant if is_valid { are_ends(track.ruler, starts, limit, ends) }
+      invariant if is_valid { has_ends(track.ruler, starts, at, limit, frontier, ends) }
+      invariant if is_valid { has_run(track.ruler, ends, max(frontier, start), seen) }
+
       seen += 1
       if track.ruler.marks[seen] != :banned { ends.push(seen) }
     }
   }
 
   ends
+}
+
+pub spec fn turn_of(limits: [Int], piece: Int) -> Int {
+  if limits.is_empty() or piece < 0 { 0 } else { piece % limits.size }
+}
+
+pub spec fn limit_of(limits: [Int], piece: Int) -> Int { limits.get(turn_of(limits, piece)) else 0 }
+
+// Whether the bounds run from 0 to `end`, by allowed pieces that keep their limits in turn.
+pub spec fn is_route(ruler: Ruler, limits: [Int], bounds: [Int], end: Int) -> Bool {
+  bounds.size >= 1
+    and bounds[0] == 0
+    and bounds[bounds.size - 1] == end
+    and every i in 1..bounds.size {
+      ruler.is_piece(bounds[i - 1], bounds[i], limit_of(limits, i - 1))
+    }
+}
+
+pub spec fn is_fewest(ruler: Ruler, limits: [Int], count: Int) -> Bool {
+  (any bounds: List<Int> {
+    is_route(ruler, limits, bounds, ruler.end()) and bounds.size - 1 == count
+  })
+    and every bounds: List<Int> {
+      if is_route(ruler, limits, bounds, ruler.end()) { count <= bounds.size - 1 }
+    }
+}
+
+pub spec fn is_furthest(ruler: Ruler, limits: [Int], place: Int) -> Bool {
+  (any bounds: List<Int> { is_route(ruler, limits, bounds, place) }) and every bounds: List<Int> {
+    every end: Int {
+      if is_route(ruler, limits, bounds, end) { end <= place }
+    }
+  }
+}
+
+pub spec fn is_unreached_stretch(ruler: Ruler, limits: [Int], problem: Problem) -> Bool {
+  problem is :stretch_never_fits(start, end, weight)
+    and ruler.is_stretch(start, end, weight)
+    and is_furthest(ruler, limits, start)
 }

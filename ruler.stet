@@ -104,6 +104,14 @@ pub spec fn Ruler.is_piece(self, start: Int, end: Int, limit: Int) -> Bool {
     and @totals[end] - @totals[start] <= limit
 }
 
+pub spec fn Ruler.is_stretch(self, start: Int, end: Int, weight: Int) -> Bool {
+  0 <= start < end < @totals.size
+    and (every place in start + 1..end { @marks[place] == :banned })
+    and @marks[start] != :banned
+    and @marks[end] != :banned
+    and weight == @totals[end] - @totals[start]
+}
+
 pub spec fn Ruler.describes(self, weights: [Int], required: [Int], banned: [Int]) -> Bool {
   are_totals_of(@totals, weights) and are_marks_of(@marks, weights.size, required, banned)
 }

@@ -5,14 +5,16 @@ import ./problem { Problem }
 // A cutting is given by its bounds: 0, the place of each cut in order, and the list's size. So it
 // has one more bound than it has pieces.
 pub spec fn is_allowed(bounds: [Int], size: Int, required: [Int], banned: [Int]) -> Bool {
-  bounds.size >= 1
-    and bounds[0] == 0
-    and bounds[bounds.size - 1] == size
-    and every i in 1..bounds.size {
-      0 <= bounds[i - 1] < bounds[i] <= size
-        and (bounds[i] == size or not banned.has(bounds[i]))
-        and every place in bounds[i - 1] + 1..bounds[i] { not required.has(place) }
-    }
+  is_allowed_so_far(bounds, size, required, banned) and bounds[bounds.size - 1] == size
+}
+
+// The same, for pieces that may stop before the end of the list.
+pub spec fn is_allowed_so_far(bounds: [Int], size: Int, required: [Int], banned: [Int]) -> Bool {
+  bounds.size >= 1 and bounds[0] == 0 and every i in 1..bounds.size {
+    0 <= bounds[i - 1] < bounds[i] <= size
+      and (bounds[i] == size or not banned.has(bounds[i]))
+      and every place in bounds[i - 1] + 1..bounds[i] { not required.has(place) }
+  }
 }
 
 // Whether no piece of the cutting weighs more than the limit.
@@ -20,6 +22,24 @@ pub spec fn is_within(bounds: [Int], weights: [Int], limit: Int) -> Bool {
   every i in 1..bounds.size {
     0 <= bounds[i - 1] <= bounds[i] <= weights.size
       and weights[bounds[i - 1]..bounds[i]].sum() <= limit
+  }
+}
+
+// The room of the piece with this index.
+pub spec fn room_of(rooms: [Int], piece: Int) -> Int {
+  if rooms.is_empty() or piece < 0 { 1 } else { rooms[piece % rooms.size] }
+}
+
+// Whether weight / room is at most limit / per.
+pub spec fn is_at_most(weight: Int, room: Int, limit: Int, per: Int) -> Bool {
+  weight * per <= limit * room
+}
+
+// Whether no piece of the cutting has a load over limit / per.
+pub spec fn keeps_load(bounds: [Int], weights: [Int], rooms: [Int], limit: Int, per: Int) -> Bool {
+  every i in 1..bounds.size {
+    0 <= bounds[i - 1] <= bounds[i] <= weights.size
+      and is_at_most(weights[bounds[i - 1]..bounds[i]].sum(), room_of(rooms, i - 1), limit, per)
   }
 }
 
@@ -60,21 +80,68 @@ pub spec fn names_impossible_count(
   }
 }
 
-// Whether the problem points at items that can't be cut apart, and that weigh more than the limit.
-// It has to name all of them, or raising the limit to their weight might not be enough for them.
-pub spec fn names_heavy_stretch(
-  problem: Problem,
-  weights: [Int],
-  banned: [Int],
-  limit: Int,
-) -> Bool {
-  problem is :stretch_too_heavy(start, end, weight)
-    and start < end <= weights.size
+// Whether these items can't be cut apart, and have this weight. It has to be all of them, or
+// raising the limit to their weight might not be enough for them.
+pub spec fn is_stretch(start: Int, end: Int, weight: Int, weights: [Int], banned: [Int]) -> Bool {
+  0 <= start < end <= weights.size
     and (every place in start + 1..end { banned.has(place) })
     and (start == 0 or not banned.has(start))
     and (end == weights.size or not banned.has(end))
     and weight == weights[start..end].sum()
-    and weight > limit
+}
+
+// Whether the problem points at a stretch that's over the limit in every room.
+pub spec fn names_heavy_stretch(
+  problem: Problem,
+  weights: [Int],
+  banned: [Int],
+  rooms: [Int],
+  limit: Int,
+) -> Bool {
+  problem is :stretch_too_heavy(start, end, weight)
+    and is_stretch(start, end, weight, weights, banned)
+    and if rooms.is_empty() {
+      weight > limit
+    } else {
+      every room in rooms { weight > limit * room }
+    }
+}
+
+// Whether the problem points at the stretch that begins at the furthest place that pieces can
+// reach.
+pub spec fn names_unreached_stretch(
+  problem: Problem,
+  weights: [Int],
+  required: [Int],
+  banned: [Int],
+  rooms: [Int],
+  limit: Int,
+) -> Bool {
+  problem is :stretch_never_fits(start, end, weight)
+    and is_stretch(start, end, weight, weights, banned)
+    and (any bounds: List<Int> {
+      is_allowed_so_far(bounds, weights.size, required, banned)
+        and keeps_load(bounds, weights, rooms, limit, 1)
+        and bounds[bounds.size - 1] == start
+    })
+    and every bounds: List<Int> {
+      if is_allowed_so_far(bounds, weights.size, required, banned)
+          and keeps_load(bounds, weights, rooms, limit, 1) {
+        bounds[bounds.size - 1] <= start
+      }
+    }
+}
+
+pub spec fn are_valid_rooms(rooms: [Int]) -> Bool {
+  every room in rooms { room >= 1 }
+}
+
+// Whether the problem points at the first room that's below 1.
+pub spec fn names_bad_room(problem: Problem, rooms: [Int]) -> Bool {
+  problem is :room_below_one(index, room)
+    and index < rooms.size
+    and rooms[index] == room < 1
+    and are_valid_rooms(rooms[..index])
 }
 
 pub spec fn is_valid_input(weights: [Int], required: [Int], banned: [Int]) -> Bool {

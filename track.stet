@@ -5,10 +5,16 @@ import ./ruler { Ruler }
 // For each place, `last_required` has the nearest required cut before it, or 0.
 pub type Track { pub readonly ruler: read Ruler, last_required: List<Int> }
   claim @last_required.size == @ruler.totals.size
+  claim every place, last in @last_required { is_last_required(@ruler, last, place) }
 
 pub fn Track.new(ruler: Ruler) -> Track {
+  claim result.ruler == ruler
+
   var last_required = List<Int>(), latest = 0
   for place, mark in ruler.marks {
+    invariant last_required.size == place and is_last_required(ruler, latest, place)
+    invariant every at, last in last_required { is_last_required(ruler, last, at) }
+
     last_required.push(latest)
     if mark == :required { latest = place }
   }
@@ -19,6 +25,19 @@ pub fn Track.new(ruler: Ruler) -> Track {
 // Whether the items from `start` to `end` keep the limit, and have no required cut among them.
 pub fn Track.can_join(self, start: Int, end: Int, limit: Int) -> Bool {
   proved require 0 <= start <= end < @ruler.totals.size
+  claim result == is_joinable(@ruler, start, end, limit)
 
   @last_required[end] <= start and @ruler.weight(start, end) <= limit
+}
+
+pub spec fn is_joinable(ruler: Ruler, start: Int, end: Int, limit: Int) -> Bool {
+  0 <= start <= end < ruler.totals.size
+    and (every place in start + 1..end { ruler.marks[place] != :required })
+    and ruler.totals[end] - ruler.totals[start] <= limit
+}
+
+spec fn is_last_required(ruler: Ruler, last: Int, place: Int) -> Bool {
+  0 <= last < max(place, 1) <= ruler.marks.size
+    and ruler.marks[last] == :required
+    and every between in last + 1..place { ruler.marks[between] != :required }
 }
