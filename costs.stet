@@ -26,6 +26,11 @@ pub spec fn total_at(ruler: Ruler, place: Int) -> Int {
   if 0 <= place < ruler.totals.size { ruler.totals[place] } else { 0 }
 }
 
+// The weight of the piece that ends at bounds[i].
+pub spec fn weight_before(ruler: Ruler, bounds: [Int], i: Int) -> Int {
+  if 0 < i < bounds.size { total_at(ruler, bounds[i]) - total_at(ruler, bounds[i - 1]) } else { 0 }
+}
+
 // What a cutting costs, when a piece costs its weight squared plus the price.
 pub spec fn cost(ruler: Ruler, price: Int, bounds: [Int]) -> Int {
   squares(ruler, bounds) + price * (bounds.size - 1)

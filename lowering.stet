@@ -1,7 +1,12 @@
 // Finds the lowest possible highest load, when each piece has its own room.
-import ./fitting { latest_cutting }
+import ./costs { weight_before }
+import ./fitting { are_ceilings, fits, is_no_later, latest_cutting }
 import ./rooms { Load, Room }
+import ./ruler { Ruler }
+import ./terms { is_at_most }
 import ./track { Track }
+
+part proofs/lowering
 
 // A load, and the latest cutting that keeps it.
 pub data Fit { load: Load, latest: List<Int> }
@@ -9,35 +14,100 @@ pub data Fit { load: Load, latest: List<Int> }
 // The answer is some weight over one of the rooms, so this makes a binary search for each room.
 // What the earlier searches found settles nearly every step of the later ones.
 pub fn lowest_load(track: Track, rooms: [Room]) -> Fit {
+  proved require rooms.size >= 1 and track.ruler.has_cutting(rooms.size)
+  claim is_fit(track.ruler, rooms, result)
+  claim every other: List<Int> {
+    every load: Load {
+      if keeps(track.ruler, rooms, other, load.weight, load.room) { result.load.is_within(load) }
+    }
+  } by {
+    settled_is_lowest(track.ruler, rooms, result.load, other, load)
+  }
+
   total = track.ruler.total()
+  proof negative_is_too_low(track.ruler, rooms, 1)
   var best = loosest_fit(track, rooms), too_low = Load { weight: -1, room: 1 }
-  for room in rooms {
+  for at, room in rooms {
+    invariant is_fit(track.ruler, rooms, best)
+      and is_too_low(track.ruler, rooms, too_low.weight, too_low.room)
+    invariant every i in 0..at { is_settled(track.ruler, rooms, best.load, rooms[i]) }
+
     // The weights in low + 1..=high are still open.
     var low = -1, high = total
+    proof negative_is_too_low(track.ruler, rooms, room)
     while low < high {
+      invariant -1 <= low <= high <= total
+      invariant is_fit(track.ruler, rooms, best)
+        and is_too_low(track.ruler, rooms, too_low.weight, too_low.room)
+      invariant every i in 0..at { is_settled(track.ruler, rooms, best.load, rooms[i]) }
+      invariant is_too_low(track.ruler, rooms, low, room)
+      invariant high == total or is_at_most(best.load.weight, best.load.room, high + 1, room)
+      decreases high - low
+
       middle = high - (high - (low + 1)) / 2
       load = Load { weight: middle, room }
       if not load.is_below(best.load) {
         high = middle - 1
       } else if not too_low.is_below(load) {
+        proof lower_is_too_low(track.ruler, rooms, load, too_low)
         low = middle
-      } else if latest_cutting(track, load.limits_for(rooms), best.latest) is some(latest) {
-        best = Fit { load, latest }
+      } else if tighten(track, rooms, best, load) is some(fit) {
+        proof lower_stays_settled(track.ruler, rooms, load, best.load, at)
+        best = fit
         high = middle - 1
       } else {
         too_low = load
         low = middle
       }
     }
+
+    proof search_settles(track.ruler, rooms, best.load, Load { weight: low, room })
   }
 
   best
 }
 
+// Returns the fit for a lower load, if any cutting keeps that.
+fn tighten(track: Track, rooms: [Room], fit: Fit, load: Load) -> Fit? {
+  proved require is_fit(track.ruler, rooms, fit) and load.is_within(fit.load)
+  claim if result is some(lower) {
+    lower.load == load and is_fit(track.ruler, rooms, lower)
+  } else {
+    is_too_low(track.ruler, rooms, load.weight, load.room)
+  }
+
+  limits = load.limits_for(rooms)
+  proof limits_agree(track.ruler, rooms, load, limits)
+  proof higher_is_kept(track.ruler, rooms, load, fit.load)
+  Fit { load, latest: try latest_cutting(track, limits, fit.latest) }
+}
+
 // At this load, any piece could hold the whole list.
 fn loosest_fit(track: Track, rooms: [Room]) -> Fit {
+  proved require track.ruler.has_cutting(rooms.size)
+  claim is_fit(track.ruler, rooms, result)
+
   load = Load { weight: track.ruler.total(), room: 1 }
+  limits = load.limits_for(rooms)
+  proof limits_agree(track.ruler, rooms, load, limits)
+  proof total_is_kept(track.ruler, rooms)
   var ceilings = List<Int>.filled(rooms.size + 1, track.ruler.end())
   ceilings[0] = 0
-  Fit { load, latest: latest_cutting(track, load.limits_for(rooms), ceilings) else never }
+  Fit { load, latest: latest_cutting(track, limits, ceilings) else never }
+}
+
+// Whether the bounds are those of a cutting with a piece for each room, and no load over limit /
+// per.
+pub spec fn keeps(ruler: Ruler, rooms: [Room], bounds: [Int], limit: Int, per: Int) -> Bool {
+  ruler.is_cutting(bounds, ruler.total())
+    and bounds.size == rooms.size + 1
+    and every i in 1..bounds.size {
+      is_at_most(weight_before(ruler, bounds, i), rooms[i - 1], limit, per)
+    }
+}
+
+pub spec fn is_fit(ruler: Ruler, rooms: [Room], fit: Fit) -> Bool {
+  keeps(ruler, rooms, fit.latest, fit.load.weight, fit.load.room) and every other: List<Int> {
+    if keeps(ruler, rooms, other, fit.load.weight, fit.load.room) { is_no_later(other, fit.latest) }
+  }
 }

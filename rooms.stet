@@ -53,7 +53,13 @@ pub fn Load.limits_for(self, rooms: [Room]) -> List<Int> {
 }
 
 pub fn Load.is_below(self, other: Load) -> Bool {
+  claim result == not other.is_within(self)
+
   i128(@weight) * other.room < i128(other.weight) * @room
+}
+
+pub spec fn Load.is_within(self, other: Load) -> Bool {
+  is_at_most(@weight, @room, other.weight, other.room)
 }
 
 // In this room, a piece keeps the limit on its weight exactly when it keeps the load.

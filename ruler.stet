@@ -89,6 +89,10 @@ pub spec fn Ruler.is_cutting(self, bounds: [Int], limit: Int) -> Bool {
   @is_cutting_to(@totals.size - 1, bounds, limit)
 }
 
+pub spec fn Ruler.has_cutting(self, count: Int) -> Bool {
+  any bounds: List<Int> { @is_cutting(bounds, @total()) and bounds.size - 1 == count }
+}
+
 pub spec fn Ruler.is_cutting_to(self, end: Int, bounds: [Int], limit: Int) -> Bool {
   bounds.size >= 1
     and bounds[0] == 0
