@@ -3,17 +3,41 @@
 import big { Integer, Nat }
 import ./rooms { Room }
 
+part proofs/rates
+
 // Returns each room's numerator, which is what a unit of squared weight costs there.
 pub fn rates_of(rooms: [Room]) -> List<Integer> {
+  claim result.size == rooms.size and are_rates(result, rooms)
+
   scale = common_multiple(rooms)
-  rooms.map(room => divide(scale, room).0)
+  var rates = List<Integer>()
+  for at, room in rooms {
+    invariant rates.size == at
+      and every i in 0..at { is_rate(rates[i].value(), rooms[i], scale.value()) }
+
+    (rate, _) = divide(scale, room)
+    proof quotient_is_rate(scale.value(), room)
+    rates.push(rate)
+  }
+
+  rates
 }
 
 fn common_multiple(rooms: [Room]) -> Integer {
+  claim result.value() >= 1 and every room in rooms { divides(room, result.value()) }
+
   var multiple = Integer.from_int(1)
-  for room in rooms {
+  for at, room in rooms {
+    invariant multiple.value() >= 1 and every i in 0..at { divides(rooms[i], multiple.value()) }
+
     (_, remainder) = divide(multiple, room)
-    multiple = multiple.mul_int(room / remainder.gcd(room))
+    shared = remainder.gcd(room)
+    proof missing_factor_completes(multiple.value(), room, shared)
+    prove every i in 0..at { divides(rooms[i], multiple.value() * (room / shared)) } by {
+      divides_product(rooms[i], multiple.value(), room / shared)
+    }
+
+    multiple = multiple.mul_int(room / shared)
   }
 
   multiple
@@ -22,6 +46,22 @@ fn common_multiple(rooms: [Room]) -> Integer {
 // Returns the quotient and the remainder. Integer's own division recurses, so it can't be proved
 // never to panic.
 fn divide(number: Integer, room: Room) -> (Integer, Int) {
+  proved require number.value() >= 0
+  claim result.0.value() == number.value() / room and result.1 == number.value() % room
+  claim result.1 >= 0
+
   division = number.magnitude.long_div_rem(Nat.from_u64(u64(room))) else never
   (division.quotient.to_integer(), Int(division.remainder.to_u64() else never))
+}
+
+// Whether rate / scale is 1 / room.
+pub spec fn is_rate(rate: Int, room: Int, scale: Int) -> Bool { rate >= 1 and rate * room == scale }
+
+pub spec fn are_rates(rates: [Integer], rooms: [Room]) -> Bool {
+  rates.size == rooms.size
+    and every i, room in rooms { is_rate(rates[i].value(), room, rates[0].value() * rooms[0]) }
+}
+
+pub spec fn divides(room: Int, number: Int) -> Bool {
+  room >= 1 and number >= 1 and number % room == 0
 }
