@@ -4,9 +4,15 @@
 // A price on each piece, as in evening.stet, doesn't work here, since what a piece costs depends on
 // how many came before it. So this fills in a table, with a row for each bound.
 import big { Integer }
-import ./bidding { Choice, Queue }
-import ./fitting { floors }
+import ./bidding {
+  Bid, Choice, Queue, are_shortened, charge, cost_at, is_bid, is_rest_of, loses_nothing, offers,
+}
+import ./costs { total_at, weight_before }
+import ./fitting { are_ceilings, are_floors_from, fits, floors }
+import ./ruler { Ruler }
 import ./track { Track }
+
+part proofs/rows, proofs/trails
 
 // For each place from `first` on, the cheapest way to have the row's bound there, if there's any.
 type Row { first: Int, choices: List<Choice?> }
@@ -17,42 +23,108 @@ type Trail { first: Int, starts: List<Size?> }
 // Returns the bounds of the cheapest cutting that keeps the limits, when each piece costs its rate
 // times its weight squared. `latest` is the latest cutting that keeps them.
 pub fn share_out(track: Track, limits: [Int], rates: [Integer], latest: [Int]) -> List<Int> {
+  proved require fits(track.ruler, limits, latest) and are_ceilings(track.ruler, limits, latest)
+  proved require rates.size == limits.size and every rate in rates { rate.value() >= 0 }
+  claim fits(track.ruler, limits, result)
+  claim every other: List<Int> {
+    if fits(track.ruler, limits, other) {
+      cost_to(track.ruler, rates, result, limits.size)
+        <= cost_to(track.ruler, rates, other, limits.size)
+    }
+  }
+
+  ruler = track.ruler
   earliest = floors(track, limits)
   var row = Row { first: 0, choices: [Choice { start: 0, cost: Integer.from_int(0) }] }
   var trails = List<Trail>()
   for i in 0..limits.size {
-    row = next_row(track, row, limits[i], rates[i], earliest[i + 1], latest[i + 1])
-    trails.push(Trail { first: row.first, starts: row.choices.map(choice => choice?.start) })
+    // No cutting is cheaper so far than the row says, and the trails lead to one that's as cheap.
+    invariant is_least(ruler, limits, rates, row, i)
+    invariant trails.size == i and are_trails_to(ruler, limits, rates, trails, row)
+
+    spec before = row
+    prove ruler.is_piece(latest[i], latest[i + 1], limits[i])
+    row = next_row(ruler, row, limits[i], rates[i], earliest[i + 1], latest[i + 1])
+    trail = row.trail()
+    proof next_row_is_least(ruler, limits, rates, earliest, latest, before, row, i)
+    proof trail_leads_on(ruler, limits, rates, trails, before, row, trail)
+    trails.push(trail)
   }
 
-  trace_back(trails, track.ruler.end())
+  prove row.has(latest[limits.size])
+  trace_back(ruler, limits, rates, trails)
 }
 
 // Adds one piece to the cuttings in a row, and returns the row for the places first..=last.
-fn next_row(track: Track, before: Row, limit: Int, rate: Integer, first: Int, last: Int) -> Row {
-  ruler = track.ruler
+fn next_row(ruler: Ruler, before: Row, limit: Int, rate: Integer, first: Int, last: Int) -> Row {
+  spec step = Step { before, limit, rate: rate.value() }
+
+  proved require limit >= 0 and rate.value() >= 0 and 0 <= first <= last <= ruler.end()
+  proved require before.is_cuttable(ruler)
+  claim result.first == first and result.choices.size == last + 1 - first
+  claim step.are_best(ruler, first, result.choices)
+
   var queue = Queue.new(rate), choices = List<Choice?>()
   for place in min(before.first, first)..last + 1 {
+    invariant queue.rate.value() == rate.value() and choices.size == max(0, place - first)
+    invariant step.are_best(ruler, first, choices)
+    invariant step.is_queue(ruler, queue.bids.items(), place, place)
+
     total = ruler.totals[place]
+    spec waiting = queue.bids.items()
     queue.move_to(total)
+    proof past_turns_are_no_loss(ruler, step, waiting, queue.bids.items(), place)
     if place >= first {
-      choices.push(if ruler.marks[place] == :banned { none } else { queue.choose(total) })
+      choice = if ruler.marks[place] == :banned { none } else { queue.choose(total) }
+      proof front_is_best(ruler, step, queue.bids.items(), place, choice)
+      choices.push(choice)
     }
 
+    proof queue_passes_place(ruler, step, queue.bids.items(), place)
     if ruler.marks[place] == :required { queue.clear() }
+    spec open = queue.bids.items()
     if before.choices.get(place - before.first) is some(some(reached)) {
       queue.add(place, total, reached.cost, total + min(limit, ruler.total() - total))
+      proof start_joins(ruler, step, open, queue.bids.items(), place)
+    } else {
+      proof unreached_is_no_start(ruler, step, open, place)
     }
   }
 
   Row { first, choices }
 }
 
-fn trace_back(trails: [Trail], end: Size) -> List<Int> {
-  var bounds = List<Int>.filled(trails.size + 1, end)
+fn Row.trail(self) -> Trail {
+  claim is_trail_of(result, self)
+
+  Trail { first: @first, starts: @choices.map(choice => choice?.start) }
+}
+
+fn trace_back(ruler: Ruler, limits: [Int], rates: [Integer], trails: [Trail]) -> List<Int> {
+  spec cost = trail_cost(ruler, limits, rates, trails, ruler.end())
+
+  proved require trails.size == limits.size and cost is not none
+  claim fits(ruler, limits, result) and cost == cost_to(ruler, rates, result, limits.size)
+
+  var bounds = List<Int>.filled(trails.size + 1, ruler.end())
   for i in reverse 0..trails.size {
+    invariant bounds.size == trails.size + 1 and bounds[trails.size] == ruler.end()
+    invariant trail_cost(ruler, limits, rates, trails[..i], bounds[i]) is not none
+    invariant follows_from(trails, bounds, i)
+
+    proof trail_goes_back(ruler, limits, rates, trails, i, bounds[i + 1])
     bounds[i] = trails[i].starts[bounds[i + 1] - trails[i].first] else never
   }
 
+  proof trail_is_cutting(ruler, limits, rates, trails, bounds, trails.size)
   bounds
+}
+
+// What the first `count` pieces of a cutting cost.
+pub spec fn cost_to(ruler: Ruler, rates: [Integer], bounds: [Int], count: Int) -> Int {
+  decreases count
+
+  if not (0 < count <= rates.size) { return 0 }
+  cost_to(ruler, rates, bounds, count - 1)
+    + charge(rates[count - 1].value(), weight_before(ruler, bounds, count))
 }
