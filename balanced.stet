@@ -12,21 +12,22 @@ must not panic
 must terminate
 must be proved
 
-import ./costs { same_run, squared, squares, squares_to, total_at }
+import ./costs { same_run, squared, squares, squares_to, total_at, weight_before }
+import ./lowering { keeps }
 import ./packing { is_heavy_stretch }
 import ./problem
 import ./reaching { is_route, is_unreached_stretch, limit_of, turn_of }
-import ./rooms { Load, Rooms }
+import ./rooms { Load, Room, Rooms }
 import ./ruler { Ruler }
 import ./splitting { is_evenest }
-import ./spreading
+import ./spreading { is_evenest_in, is_lowest_in, scaled_to }
 import ./terms {
   are_valid_rooms, is_allowed, is_allowed_so_far, is_at_most, is_stretch, is_valid_input, is_within,
   keeps_load, names_bad_input, names_bad_room, names_heavy_stretch, names_impossible_count,
-  names_unreached_stretch, room_of, unevenness,
+  names_unreached_stretch, room_of, room_product, scaled_square, unevenness, unevenness_in,
 }
 
-part proofs/balanced, proofs/routes
+part proofs/balanced, proofs/loads, proofs/routes
 
 pub type Problem = problem.Problem
 
@@ -45,12 +46,18 @@ pub fn split<T>(
   rooms: [Int] = [],
 ) -> List<Piece<T>> fails Problem {
   spec weights = items.map(weight_of)
+  spec scale = room_product(rooms, count)
+  spec are_rooms_equal = every room in rooms { room == rooms[0] and room >= 1 }
 
   claim never panics
   claim terminates
 
   claim if succeeds {
     result.size == count and are_pieces_of(result, items, weights)
+  }
+
+  claim if succeeds {
+    every i, piece in result { piece.room == room_of(rooms, i) }
   }
 
   // Each required cut is made, and no banned one is.
@@ -64,10 +71,40 @@ pub fn split<T>(
     }
   }
 
+  // If any allowed cutting into that many pieces has no load over limit / per, nor has the result.
+  claim every bounds: List<Int> {
+    every limit: Int {
+      every per: Int {
+        if is_valid_input(weights, required, banned)
+            and are_valid_rooms(rooms)
+            and per >= 1
+            and bounds.size - 1 == count
+            and is_allowed(bounds, items.size, required, banned)
+            and keeps_load(bounds, weights, rooms, limit, per) {
+          succeeds and every piece in result { is_at_most(piece.weight, piece.room, limit, per) }
+        }
+      }
+    }
+  }
+
+  // No allowed cutting into that many pieces is more even, unless its highest load is higher.
+  claim if succeeds {
+    every bounds: List<Int> {
+      if bounds.size - 1 == count
+          and is_allowed(bounds, items.size, required, banned)
+          and result.any(piece => keeps_load(bounds, weights, rooms, piece.weight, piece.room)) {
+        result.sum(piece => scaled_square(piece.weight, piece.room, scale))
+          <= unevenness_in(bounds, weights, rooms, scale)
+      }
+    }
+  }
+
+  // The next three are for equal rooms, or none, and speak only of weights.
   // If any allowed cutting into that many pieces keeps some limit, then so does the result.
   claim every bounds: List<Int> {
     every limit: Int {
       if is_valid_input(weights, required, banned)
+          and are_rooms_equal
           and bounds.size - 1 == count
           and is_allowed(bounds, items.size, required, banned)
           and is_within(bounds, weights, limit) {
@@ -77,7 +114,7 @@ pub fn split<T>(
   }
 
   // No allowed cutting into that many pieces is more even, unless its heaviest piece is heavier.
-  claim if succeeds {
+  claim if succeeds and are_rooms_equal {
     every bounds: List<Int> {
       if bounds.size - 1 == count
           and is_allowed(bounds, items.size, required, banned)
@@ -89,17 +126,22 @@ pub fn split<T>(
 
   // Nobody is left with a load that moving one cut would have lightened, by sharing it more fairly
   // with a neighbor.
-  claim if succeeds { is_each_cut_fair(result, weights, required, banned) }
+  claim if succeeds and are_rooms_equal { is_each_cut_fair(result, weights, required, banned) }
 
-  claim if succeeds { is_valid_input(weights, required, banned) }
+  claim if succeeds {
+    is_valid_input(weights, required, banned) and are_valid_rooms(rooms)
+  }
+
   claim if fails why {
     names_bad_input(why, weights, required, banned)
+      or names_bad_room(why, rooms)
       or names_impossible_count(why, count, items.size, required, banned)
   }
 
   ruler = Ruler.new(items.map(weight_of), required, banned)
   proof ruler_always_agrees(ruler, weights, required, banned)
   turns = Rooms.new(rooms)
+  prove if are_rooms_equal { turns.are_equal_for(count) }
   bounds = spreading.spread(ruler, turns, count)
   spans = splitting.spans_of(ruler, bounds)
   pieces = List.filled_by(spans.size, i => {
@@ -108,7 +150,12 @@ pub fn split<T>(
   })
 
   proof pieces_agree(ruler, bounds, pieces, weights, required, banned)
-  proof pieces_are_fair(ruler, bounds, pieces, weights, required, banned)
+  proof pieces_are_lowest(ruler, turns, bounds, pieces, weights, required, banned, rooms)
+  proof pieces_are_evenest(ruler, turns, bounds, pieces, weights, required, banned, rooms)
+  prove if are_rooms_equal { is_each_cut_fair(pieces, weights, required, banned) } by {
+    pieces_are_fair(ruler, bounds, pieces, weights, required, banned)
+  }
+
   proof squares_agree(ruler, weights, required, banned)
   proof pieces_have_squares(ruler, bounds, pieces, count)
   pieces

@@ -1,6 +1,6 @@
 // A caller's rooms, checked, and the loads that are measured against them.
 import ./problem { Problem }
-import ./terms { are_valid_rooms, is_at_most, names_bad_room }
+import ./terms { are_valid_rooms, is_at_most, names_bad_room, room_of }
 
 pub type Room = Int where it >= 1
 
@@ -26,7 +26,19 @@ pub spec fn Rooms.describes(self, rooms: [Int]) -> Bool {
   if rooms.is_empty() { @cycle == [1] } else { @cycle == rooms }
 }
 
-pub fn Rooms.of(self, piece: Size) -> Room { @cycle[piece % @cycle.size] }
+pub fn Rooms.of(self, piece: Size) -> Room {
+  claim result == room_of(@cycle, piece)
+
+  @cycle[piece % @cycle.size]
+}
+
+// The rooms of that many pieces.
+pub spec fn Rooms.first(self, count: Int) -> [Room] {
+  claim result.size == max(count, 0) and every i, room in result { room == room_of(@cycle, i) }
+  decreases count
+
+  if count <= 0 { [] } else { @first(count - 1) + [@cycle[(count - 1) % @cycle.size]] }
+}
 
 // Whether that many pieces would all have the same room.
 pub fn Rooms.are_equal_for(self, count: Int) -> Bool {

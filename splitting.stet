@@ -1,9 +1,10 @@
 // Cuts a list into a given number of pieces, with the lightest possible heaviest piece.
 import ./costs { squares, total_at }
 import ./evening { even_out }
-import ./packing { cut_everywhere, pack }
+import ./packing { cut_everywhere, is_finest, pack, skips_only_banned }
 import ./problem { Problem }
 import ./ruler { Ruler }
+import ./splicing { splice }
 
 pub data Span { start: Size, end: Size, weight: Int } where start <= end
 
@@ -32,13 +33,37 @@ pub fn best_cutting(ruler: Ruler, count: Int) -> List<Int> fails Problem {
 }
 
 // Refuses a count that no cutting has, and otherwise returns the one that makes every allowed cut.
-pub fn finest_for(ruler: Ruler, count: Int) -> List<Int> fails Problem {
+fn finest_for(ruler: Ruler, count: Int) -> List<Int> fails Problem {
+  claim if succeeds {
+    ruler.is_cutting(result, ruler.total())
+      and skips_only_banned(ruler, result)
+      and is_finest(ruler, result)
+  }
+
+  claim if succeeds {
+    can_fit(ruler, count, ruler.total()) and count <= result.size - 1
+  }
+
+  claim if fails problem { is_count_out_of_reach(ruler, problem, count) }
+
   finest = cut_everywhere(ruler)
   least = pack(ruler, ruler.total()).size - 1
   most = finest.size - 1
   if count < least { fail :too_few_pieces(count, least) }
   if count > most { fail :too_many_pieces(count, most) }
   finest
+}
+
+// Returns some cutting into that many pieces, however uneven.
+pub fn any_cutting(ruler: Ruler, count: Int) -> List<Int> fails Problem {
+  claim if succeeds {
+    result.size - 1 == count and ruler.is_cutting(result, ruler.total())
+  }
+
+  claim if fails problem { is_count_out_of_reach(ruler, problem, count) }
+
+  finest = finest_for(ruler, count)
+  splice(ruler, ruler.total(), pack(ruler, ruler.total()), finest, count)
 }
 
 pub fn spans_of(ruler: Ruler, bounds: [Int]) -> List<Span> {

@@ -1,24 +1,114 @@
 // Cuts a list into a given number of pieces, which take their rooms in turn.
-import ./lowering { lowest_load }
+import big { Integer }
+import ./costs { squared, squares_to, weight_before }
+import ./lowering { cutting_keeps_higher, keeps, limits_agree, lowest_load }
 import ./problem { Problem }
-import ./rates { rates_of }
-import ./rooms { Room, Rooms }
+import ./rates { are_rates, divides, divides_product, is_rate, quotient_is_rate, rates_of }
+import ./rooms { Load, Room, Rooms }
 import ./ruler { Ruler }
-import ./sharing { share_out }
-import ./splitting { best_cutting, finest_for }
+import ./sharing { cost_to, share_out }
+import ./splitting { any_cutting, best_cutting, is_count_out_of_reach, is_evenest }
+import ./terms { is_at_most, room_of, room_product, scaled_square }
 import ./track { Track }
+
+part proofs/spreading
 
 // Returns the bounds of the pieces.
 pub fn spread(ruler: Ruler, rooms: Rooms, count: Int) -> List<Int> fails Problem {
-  // With equal rooms, the loads are in proportion to the weights, and there's a much faster way.
-  if rooms.are_equal_for(count) { return best_cutting(ruler, count) }
+  spec given = rooms.first(count)
+  spec scale = room_product(rooms.cycle, count)
 
-  _ = finest_for(ruler, count)
-  best_in_rooms(Track.new(ruler), List.filled_by(count, i => rooms.of(i)))
+  claim if succeeds {
+    result.size - 1 == count and ruler.is_cutting(result, ruler.total())
+  }
+
+  claim if succeeds {
+    is_lowest_in(ruler, given, result) and is_evenest_in(ruler, given, scale, result)
+  }
+
+  claim if succeeds and rooms.are_equal_for(count) {
+    is_lightest(ruler, result) and is_evenest(ruler, result)
+  }
+
+  claim if fails problem { is_count_out_of_reach(ruler, problem, count) }
+
+  proof rooms_divide_product(rooms, count)
+
+  // With equal rooms, the loads are in proportion to the weights, and there's a much faster way.
+  if rooms.are_equal_for(count) {
+    level = best_cutting(ruler, count)
+    proof first_rooms_are_equal(rooms, count)
+    proof lightest_is_lowest(ruler, given, rooms.cycle[0], level)
+    proof equal_rooms_keep_evenness(ruler, given, rooms.cycle[0], scale, level)
+    return level
+  }
+
+  // This refuses the same counts as equal rooms do.
+  _ = any_cutting(ruler, count)
+  own_rooms = List.filled_by(count, i => rooms.of(i))
+  prove own_rooms == given
+  bounds = best_in_rooms(Track.new(ruler), own_rooms)
+  prove is_evenest_at(ruler, given, Scale { value: scale }, bounds)
+  bounds
 }
 
 // There's one room for each piece.
 fn best_in_rooms(track: Track, rooms: [Room]) -> List<Int> {
+  proved require rooms.size >= 1 and track.ruler.has_cutting(rooms.size)
+  claim result.size - 1 == rooms.size and track.ruler.is_cutting(result, track.ruler.total())
+  claim is_lowest_in(track.ruler, rooms, result)
+  claim every scale: Scale { is_evenest_at(track.ruler, rooms, scale, result) }
+
   fit = lowest_load(track, rooms)
-  share_out(track, fit.load.limits_for(rooms), rates_of(rooms), fit.latest)
+  (limits, rates) = (fit.load.limits_for(rooms), rates_of(rooms))
+  proof limits_agree(track.ruler, rooms, fit.load, limits)
+  bounds = share_out(track, limits, rates, fit.latest)
+  proof keeping_lowest_is_lowest(track.ruler, rooms, fit.load, bounds)
+  proof cheapest_is_evenest(track.ruler, rooms, fit.load, rates, bounds)
+  bounds
+}
+
+// It keeps any limit on the weight that a cutting into as many pieces keeps.
+pub spec fn is_lightest(ruler: Ruler, bounds: [Int]) -> Bool {
+  every other: List<Int> {
+    every limit: Int {
+      if ruler.is_cutting(other, limit) and other.size == bounds.size {
+        ruler.is_cutting(bounds, limit)
+      }
+    }
+  }
+}
+
+// It keeps any load that a cutting into these rooms keeps.
+pub spec fn is_lowest_in(ruler: Ruler, rooms: [Room], bounds: [Int]) -> Bool {
+  every other: List<Int> {
+    every limit: Int {
+      every per: Int {
+        if per >= 1 and keeps(ruler, rooms, other, limit, per) {
+          keeps(ruler, rooms, bounds, limit, per)
+        }
+      }
+    }
+  }
+}
+
+// A cutting into these rooms is no more even, unless it has a load that's higher than them all.
+pub spec fn is_evenest_in(ruler: Ruler, rooms: [Room], scale: Int, bounds: [Int]) -> Bool {
+  every other: List<Int> {
+    every i in 1..rooms.size + 1 {
+      if keeps(ruler, rooms, other, weight_before(ruler, bounds, i), rooms[i - 1]) {
+        scaled_to(ruler, rooms, scale, bounds, rooms.size)
+          <= scaled_to(ruler, rooms, scale, other, rooms.size)
+      }
+    }
+  }
+}
+
+// The sum of weight squared divided by room, for the first `count` pieces, times the scale.
+pub spec fn scaled_to(ruler: Ruler, rooms: [Room], scale: Int, bounds: [Int], count: Int) -> Int {
+  decreases count
+
+  if not (0 < count <= rooms.size) { return 0 }
+  scaled_to(ruler, rooms, scale, bounds, count - 1)
+    + scaled_square(weight_before(ruler, bounds, count), rooms[count - 1], scale)
 }

@@ -52,6 +52,28 @@ pub spec fn unevenness(bounds: [Int], weights: [Int]) -> Int {
   unevenness(bounds[..bounds.size - 1], weights) + weight * weight
 }
 
+// The product of the first `count` pieces' rooms, which each of those rooms divides exactly.
+pub spec fn room_product(rooms: [Int], count: Int) -> Int {
+  decreases count
+
+  if count <= 0 { 1 } else { room_product(rooms, count - 1) * room_of(rooms, count - 1) }
+}
+
+// Weight squared divided by room, times a scale. It's exact if the room divides the scale.
+pub spec fn scaled_square(weight: Int, room: Int, scale: Int) -> Int {
+  if room >= 1 { weight * weight * (scale / room) } else { 0 }
+}
+
+// The sum of that over the cutting's pieces. The lower it is, the more even they are.
+pub spec fn unevenness_in(bounds: [Int], weights: [Int], rooms: [Int], scale: Int) -> Int {
+  if bounds.size < 2 { return 0 }
+
+  (start, end) = (bounds[bounds.size - 2], bounds[bounds.size - 1])
+  weight = if 0 <= start <= end <= weights.size { weights[start..end].sum() } else { 0 }
+  unevenness_in(bounds[..bounds.size - 1], weights, rooms, scale)
+    + scaled_square(weight, room_of(rooms, bounds.size - 2), scale)
+}
+
 // Whether the problem gives the nearest count that's possible, and it isn't the one that was asked
 // for.
 pub spec fn names_impossible_count(

@@ -36,19 +36,32 @@ pub proof fn limits_agree(ruler: Ruler, rooms: [Room], load: Load, limits: [Int]
   }
 }
 
-pub proof fn higher_is_kept(ruler: Ruler, rooms: [Room], low: Load, high: Load) {
+pub proof fn cutting_keeps_higher(
+  ruler: Ruler,
+  rooms: [Room],
+  bounds: [Int],
+  low: Load,
+  high: Load,
+) {
+  require low.is_within(high), keeps(ruler, rooms, bounds, low.weight, low.room)
+  claim keeps(ruler, rooms, bounds, high.weight, high.room)
+
+  prove every i in 1..bounds.size {
+    is_at_most(weight_before(ruler, bounds, i), rooms[i - 1], high.weight, high.room)
+  } by {
+    weight = weight_before(ruler, bounds, i)
+    loads_are_ordered(weight, rooms[i - 1], low.weight, low.room, high.weight, high.room)
+  }
+}
+
+proof fn higher_is_kept(ruler: Ruler, rooms: [Room], low: Load, high: Load) {
   require low.is_within(high)
   claim every bounds: List<Int> {
     if keeps(ruler, rooms, bounds, low.weight, low.room) {
       keeps(ruler, rooms, bounds, high.weight, high.room)
     }
   } by {
-    prove every i in 1..bounds.size {
-      is_at_most(weight_before(ruler, bounds, i), rooms[i - 1], high.weight, high.room)
-    } by {
-      weight = weight_before(ruler, bounds, i)
-      loads_are_ordered(weight, rooms[i - 1], low.weight, low.room, high.weight, high.room)
-    }
+    cutting_keeps_higher(ruler, rooms, bounds, low, high)
   }
 }
 

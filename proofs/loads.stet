@@ -1,0 +1,160 @@
+// Why what spreading.stet finds on the ruler is true of the caller's own lists.
+part of balanced
+
+spec fn have_rooms<T>(pieces: [Piece<T>], rooms: [Int]) -> Bool {
+  every i, piece in pieces { piece.room == room_of(rooms, i) }
+}
+
+spec fn are_first(given: [Room], rooms: [Int]) -> Bool {
+  every i, room in given { room == room_of(rooms, i) }
+}
+
+proof fn rooms_agree(turns: Rooms, rooms: [Int], count: Int) {
+  require turns.describes(rooms)
+  claim are_first(turns.first(count), rooms)
+  claim room_product(turns.cycle, count) == room_product(rooms, count)
+  decreases count
+
+  if count > 0 { rooms_agree(turns, rooms, count - 1) }
+}
+
+proof fn loads_agree(
+  ruler: Ruler,
+  given: [Room],
+  bounds: [Int],
+  weights: [Int],
+  required: [Int],
+  banned: [Int],
+  rooms: [Int],
+  limit: Int,
+  per: Int,
+) {
+  require ruler.describes(weights, required, banned), are_first(given, rooms)
+  require bounds.size == given.size + 1, is_allowed(bounds, weights.size, required, banned)
+  require keeps_load(bounds, weights, rooms, limit, per)
+  claim keeps(ruler, given, bounds, limit, per)
+
+  prove every i in 1..bounds.size {
+    is_at_most(weight_before(ruler, bounds, i), given[i - 1], limit, per)
+  } by {
+    ruler_weighs(ruler, weights, required, banned, bounds[i - 1], bounds[i])
+  }
+}
+
+proof fn pieces_are_lowest<T>(
+  ruler: Ruler,
+  turns: Rooms,
+  bounds: [Int],
+  pieces: [Piece<T>],
+  weights: [Int],
+  required: [Int],
+  banned: [Int],
+  rooms: [Int],
+) {
+  spec given = turns.first(pieces.size)
+
+  require ruler.describes(weights, required, banned), turns.describes(rooms)
+  require lie_between(ruler, bounds, pieces),
+    have_rooms(pieces, rooms),
+    is_lowest_in(ruler, given, bounds)
+
+  claim every other: List<Int> {
+    every limit: Int {
+      every per: Int {
+        if per >= 1
+            and other.size == bounds.size
+            and is_allowed(other, weights.size, required, banned)
+            and keeps_load(other, weights, rooms, limit, per) {
+          every piece in pieces { is_at_most(piece.weight, piece.room, limit, per) }
+        }
+      }
+    }
+  } by {
+    rooms_agree(turns, rooms, pieces.size)
+    loads_agree(ruler, given, other, weights, required, banned, rooms, limit, per)
+    prove keeps(ruler, given, bounds, limit, per)
+    prove every i, piece in pieces { is_at_most(piece.weight, piece.room, limit, per) } by {
+      prove is_at_most(weight_before(ruler, bounds, i + 1), given[i], limit, per)
+    }
+  }
+}
+
+proof fn scaled_sums_agree(
+  ruler: Ruler,
+  given: [Room],
+  bounds: [Int],
+  weights: [Int],
+  required: [Int],
+  banned: [Int],
+  rooms: [Int],
+  scale: Int,
+  count: Int,
+) {
+  require ruler.describes(weights, required, banned), are_first(given, rooms)
+  require ruler.is_cutting(bounds, ruler.total()), 0 <= count <= given.size, count < bounds.size
+  claim scaled_to(ruler, given, scale, bounds, count)
+    == unevenness_in(bounds[..count + 1], weights, rooms, scale)
+  decreases count
+
+  if count > 0 {
+    scaled_sums_agree(ruler, given, bounds, weights, required, banned, rooms, scale, count - 1)
+    ruler_weighs(ruler, weights, required, banned, bounds[count - 1], bounds[count])
+  }
+}
+
+proof fn pieces_have_scaled_sum<T>(
+  ruler: Ruler,
+  given: [Room],
+  bounds: [Int],
+  pieces: [Piece<T>],
+  scale: Int,
+  count: Int,
+) {
+  require lie_between(ruler, bounds, pieces), 0 <= count <= pieces.size
+  require given.size == pieces.size, every i, piece in pieces { piece.room == given[i] }
+  claim pieces[..count].sum(piece => scaled_square(piece.weight, piece.room, scale))
+    == scaled_to(ruler, given, scale, bounds, count)
+  decreases count
+
+  if count > 0 {
+    pieces_have_scaled_sum(ruler, given, bounds, pieces, scale, count - 1)
+  }
+}
+
+proof fn pieces_are_evenest<T>(
+  ruler: Ruler,
+  turns: Rooms,
+  bounds: [Int],
+  pieces: [Piece<T>],
+  weights: [Int],
+  required: [Int],
+  banned: [Int],
+  rooms: [Int],
+) {
+  spec count = pieces.size
+  spec given = turns.first(count)
+  spec scale = room_product(rooms, count)
+
+  require ruler.describes(weights, required, banned), turns.describes(rooms)
+  require lie_between(ruler, bounds, pieces), have_rooms(pieces, rooms)
+  require is_evenest_in(ruler, given, room_product(turns.cycle, count), bounds)
+
+  claim every other: List<Int> {
+    every i, top in pieces {
+      if other.size == bounds.size
+          and is_allowed(other, weights.size, required, banned)
+          and keeps_load(other, weights, rooms, top.weight, top.room) {
+        pieces.sum(piece => scaled_square(piece.weight, piece.room, scale))
+          <= unevenness_in(other, weights, rooms, scale)
+      }
+    }
+  } by {
+    rooms_agree(turns, rooms, count)
+    loads_agree(ruler, given, other, weights, required, banned, rooms, top.weight, top.room)
+    prove keeps(ruler, given, other, weight_before(ruler, bounds, i + 1), given[i])
+    prove scaled_to(ruler, given, scale, bounds, count)
+      <= scaled_to(ruler, given, scale, other, count)
+    scaled_sums_agree(ruler, given, other, weights, required, banned, rooms, scale, count)
+    pieces_have_scaled_sum(ruler, given, bounds, pieces, scale, count)
+  }
+}
