@@ -13,6 +13,10 @@ pub fn latest_cutting(track: Track, limits: [Int], ceilings: [Int]) -> List<Int>
   }
 
   var bounds = copy ceilings, done = 0
+
+  // The moves never run out. They're counted so that `stet add` can see that the loop ends.
+  var moves_left = i128(bounds.size) * track.ruler.end()
+  proof sum_is_within(bounds, track.ruler.end())
   while done < limits.size {
     // A bound only moves back when no cutting could have it where it is.
     invariant are_ceilings(track.ruler, limits, bounds)
@@ -21,19 +25,23 @@ pub fn latest_cutting(track: Track, limits: [Int], ceilings: [Int]) -> List<Int>
       track.ruler.is_piece(bounds[i - 1], bounds[i], limits[i - 1])
     }
 
-    decreases (bounds.sum(), limits.size - done)
+    invariant bounds.sum() <= moves_left
+    decreases (moves_left, limits.size - done)
 
+    if moves_left < 0 { never }
     proof piece_is_under_ceilings(track.ruler, limits, bounds, done)
     (start, end) = (bounds[done], bounds[done + 1])
     if end <= start {
       if done == 0 or end == 0 { return none }
       bounds[done] = end - 1
+      moves_left -= 1
       done -= 1
     } else if track.ruler.marks[end] != :banned and track.can_join(start, end, limits[done]) {
       done += 1
     } else {
       if done + 1 == limits.size { return none }
       bounds[done + 1] = end - 1
+      moves_left -= 1
     }
   }
 
@@ -106,4 +114,9 @@ proof fn piece_is_under_ceilings(ruler: Ruler, limits: [Int], ceilings: [Int], i
         and ruler.is_piece(other[i], other[i + 1], limits[i])
     }
   }
+}
+
+proof fn sum_is_within(bounds: [Int], end: Int) {
+  require every bound in bounds { 0 <= bound <= end }
+  claim bounds.sum() <= bounds.size * end
 }

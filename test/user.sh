@@ -40,13 +40,21 @@ pub fn plan_rising(chapters: [Chapter], days: Int) -> Int {
   pieces.size
 }
 
+pub fn plan_by_week(chapters: [Chapter], days: Int, week: [Int]) -> List<balanced.Piece<Chapter>> {
+  claim never panics
+  claim terminates
+  claim if succeeds { result.size == days }
+
+  balanced.split(chapters, days, chapter => chapter.pages, rooms: week)
+}
+
 fn main() {
   chapters = [Chapter { title: "Fog", pages: 21 }, Chapter { title: "Storm", pages: 17 }]
-  Console.print("{plan(chapters, 2).size} {plan_rising(chapters, 1)}")
+  Console.print("{plan(chapters, 2).size} {plan_rising(chapters, 1)} {plan_by_week(chapters, 2, [1, 3]).size}")
 }
 END
 stet prove --thorough
-test "$(stet run src/main.stet)" = "2 1"
+test "$(stet run src/main.stet)" = "2 1 2"
 
 # A program that calls only fewest_pieces can rule out panics altogether.
 cat > src/main.stet <<'END'
@@ -56,7 +64,8 @@ import books/balanced
 
 fn main() {
   days = balanced.fewest_pieces([21, 17], 30, pages => pages) catch _ { return }
-  Console.print("{days}")
+  by_week = balanced.fewest_pieces([21, 17], 1, pages => pages, rooms: [30, 90]) catch _ { return }
+  Console.print("{days} {by_week}")
 }
 END
 stet prove --thorough
