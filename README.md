@@ -1,7 +1,8 @@
 # balanced
 A Stet package that cuts a weighted list into consecutive pieces, so that the heaviest is as light
 as possible and the rest are as even as that allows. You can require cuts in some places and ban
-them in others. Use it to spread chapters over days, rows over columns, or ordered work over workers.
+them in others, and give some pieces more room than others. Use it to spread chapters over days, rows
+over columns, or ordered work over workers.
 
 Add it to your program with `stet add PATH_TO_THIS_FOLDER books/balanced`, and then:
 
@@ -28,17 +29,50 @@ At 30 pages a day, it takes 4 days
 ```
 demo/main.stet is a longer example, with records and failures.
 
+## Unequal room
+A reader has time for 30 pages on a weekday, and 90 on each day of the weekend:
+
+```stet
+import books/balanced
+
+fn main() {
+  pages = [12, 16, 27, 21, 8, 25, 30, 41, 19, 24, 35, 28, 22, 18, 9]
+  week = [30, 30, 30, 30, 30, 90, 90]
+
+  // With a limit of 1, each day may be filled up to its room.
+  days = balanced.fewest_pieces(pages, 1, n => n, rooms: week)
+  for day in balanced.split(pages, days, n => n, rooms: week) {
+    Console.print("{day.items} is {day.weight} of {day.room} pages")
+  }
+}
+```
+```text
+[12, 16] is 28 of 30 pages
+[27] is 27 of 30 pages
+[21, 8] is 29 of 30 pages
+[25] is 25 of 30 pages
+[30] is 30 of 30 pages
+[41, 19, 24] is 84 of 90 pages
+[35, 28, 22] is 85 of 90 pages
+[18, 9] is 27 of 30 pages
+```
+
 ## The calls
 | Call | What it returns |
 |-|-|
-| `split(items, count, weight_of, required = [], banned = [])` | `count` pieces. Each has its `items`, its `weight`, and the index of its first item as `start`. |
-| `fewest_pieces(items, limit, weight_of, required = [], banned = [])` | How few pieces will do, if none may weigh more than `limit`. Pass that to `split` to get them. |
+| `split(items, count, weight_of, required = [], banned = [], rooms = [])` | `count` pieces, with the lowest possible highest load. Each has its `items`, its `weight`, its `room`, and the index of its first item as `start`. |
+| `fewest_pieces(items, limit, weight_of, required = [], banned = [], rooms = [])` | How few pieces will do, if none may weigh more than `limit` times its room. Pass that to `split`, with the same rooms, to get them. |
 
 - **Weights** are Ints from 0 up, and their total has to fit in an Int.
 - **Places** name cuts. Place `p` is just before `items[p]`. They may repeat and come in any order.
   0 and `items.size` are the ends of the list, and have no effect.
-- **Most even** means the least sum of squared weights, among the cuttings with the lightest
-  possible heaviest piece.
+- **Rooms** are Ints from 1 up. The first piece has the first room, and so on, and the list starts
+  again when it runs out. Spare rooms go unused. With no rooms, every room is 1.
+- **A piece's load** is its weight divided by its room.
+- **No room is skipped,** and no piece is empty, even if that overloads a small room. So with
+  unequal rooms, more pieces than the fewest may not keep the limit.
+- **Most even** means the least sum of weight squared divided by room, among the cuttings with the
+  lowest possible highest load. Nothing is rounded.
 - **A piece borrows its items** from your list. To keep them longer, write `copy piece.items`.
 
 Both calls fail with a `balanced.Problem`, which prints as a sentence:
@@ -47,26 +81,46 @@ Both calls fail with a `balanced.Problem`, which prints as a sentence:
 |-|-|
 | `:too_few_pieces(asked, least)` | The list and its required cuts make at least `least` pieces. |
 | `:too_many_pieces(asked, most)` | Making every allowed cut gives only `most` pieces. |
-| `:stretch_too_heavy(start, end, weight)` | `items[start..end]` can't be cut apart, and they're over the limit. |
+| `:stretch_too_heavy(start, end, weight)` | `items[start..end]` can't be cut apart, and they're over the limit in every room. |
+| `:stretch_never_fits(start, end, weight)` | `items[start..end]` can't be cut apart, and never fall in a piece with enough room. Pieces that keep the limit get as far as `start`, and no further. |
+| `:room_below_one(index, room)` | This is the first room that's below 1. |
 | `:required_and_banned(place)` | A place is in both lists. |
 | `:place_outside_list(place)` | A place is below 0 or above `items.size`. |
 | `:negative_weight(index, weight)` | An item weighs less than 0. |
 | `:total_too_large(index)` | The total stops fitting in an Int at this item. |
 
-`fewest_pieces` takes linear time. `split` makes some dozens of linear passes, however many pieces
-you ask for. In test/large.stet, it takes from 0.05 to 0.8 seconds on a million items.
+## Time and memory
+With no rooms, or equal ones, `fewest_pieces` takes linear time. `split` makes some dozens of linear
+passes, however many pieces you ask for. In test/large.stet, it takes from 0.05 to 0.8 seconds on a
+million items. Both use linear memory.
+
+With unequal rooms, they grow like this at worst:
+
+| Call | Time | Memory | Measured with a week of rooms |
+|-|-|-|-|
+| `fewest_pieces` | items × rooms, counting no more rooms than items | items + rooms | 0.02 seconds for 100,000 items |
+| `split` | items × pieces, to fill in a table, and again, but much faster, for each load that it tries | up to 8 bytes × items × pieces, for the table | 0.01 to 2.3 seconds, and under 50 MB, for 10,000 items in 365 pieces |
+
+- `split` usually tries some dozens of loads, and never more than 64 for each different room.
+- Its table only covers the places where each cut could fall. That's small when the pieces are all
+  nearly full, and largest when one piece's load is far above the rest.
+- Its exact sums are about as wide as the rooms' least common multiple, so many large rooms that
+  share no factors make each step slower.
+- Give a repeating pattern just once. Written out as 100,000 rooms, the same week takes
+  `fewest_pieces` 17 seconds for 100,000 items.
 
 ## What's proved
 - `split` gives as many pieces as you asked for. None is empty, they follow one another through
-  your whole list, and each has the right weight.
+  your whole list, and each has the right weight and room.
 - Every required cut is made, and no banned one is.
-- No allowed cutting into that many pieces has a lighter heaviest piece.
-- Of the cuttings that are as light, none has a lower sum of squared weights. So no cut could be
-  moved to lighten the heavier of the two pieces beside it.
+- No allowed cutting into that many pieces has a lower highest load.
+- Of the cuttings that are as low, none has a lower sum of weight squared divided by room.
+- With no rooms, or equal ones, no cut could be moved to lighten the heavier of the two pieces
+  beside it.
 - The number from `fewest_pieces` is enough for the limit, and no smaller one is. Passing it to
   `split` gives pieces that keep the limit.
 - A call is refused exactly when its input is invalid or its demands can't be met, and what the
-  `Problem` says about your input is true. A stretch that's too heavy is named whole.
+  `Problem` says about your input is true. A stretch is named whole.
 - Every call ends, and no index, sum or division in the package can panic.
 
 ### Where the proofs stop
@@ -87,9 +141,13 @@ you ask for. In test/large.stet, it takes from 0.05 to 0.8 seconds on a million 
 ## What's only tested
 - That a weight function is called once for each item, in order, and that one which keeps state gets
   the right pieces for the weights that it gave.
-- Which problem is reported when there are several.
+- That equal rooms give the very same cutting as no rooms, when several cuttings tie.
+- Which problem is reported when there are several, such as that a stretch that's too heavy comes
+  before one that never fits.
 - The wording of the messages.
-- The speed, which test/large.stet prints but sets no limit on.
+- The speed, which test/large.stet prints. Its only limit is a loose one, of 20 seconds for a call
+  with rooms.
 
 The tests also compare `split` with every cutting of up to 9 items, and with a textbook table for up
-to 200, both with small weights and with totals near the largest Int.
+to 200, both with small weights and with totals near the largest Int. With rooms, the table goes up
+to 40 items, and the rooms too are both small and near the largest Int.

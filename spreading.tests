@@ -33,6 +33,19 @@ test "the pieces follow their rooms, and tell them" {
     == [10, 10, 10, 10, 10, 30, 30, 10]
 }
 
+test "the README's reader gets a plan that follows the week" {
+  pages = [12, 16, 27, 21, 8, 25, 30, 41, 19, 24, 35, 28, 22, 18, 9]
+  week = [30, 30, 30, 30, 30, 90, 90]
+  days = balanced.fewest_pieces(pages, 1, n => n, rooms: week)
+  expect sums(cut(pages, days, week)) == [28, 27, 29, 25, 30, 84, 85, 27]
+}
+
+test "a caller who builds a Piece needn't give it a room" {
+  weights = [3, 4]
+  expect balanced.split(weights, 1, n => n)
+    == [balanced.Piece { start: 0, items: weights[..], weight: 7 }]
+}
+
 test "a lower highest load comes before evenness" {
   expect cut([4, 8, 7, 8, 9], 3, [1, 2]) == [[4], [8, 7, 8], [9]]
   expect cut([4, 8, 7, 8, 9], 3, [1, 2], banned: [1]) == [[4, 8], [7, 8], [9]]
