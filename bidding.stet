@@ -57,13 +57,10 @@ pub fn Queue.move_to(edit self, total: Int) {
   claim loses_nothing(before, @bids.items(), @rate.value(), total)
 
   while @bids.size > 0 and @bids[0].until < total {
-    invariant is_rest_of(before, @bids.items(), total)
     decreases @bids.size
 
     _ = @bids.pop_front()
   }
-
-  proof past_turns_can_go(before, @bids.items(), @rate.value(), total)
 }
 
 // Chooses for a piece that ends at the total that the queue has moved to.

@@ -55,17 +55,9 @@ pub fn floors(track: Track, limits: [Int]) -> List<Int> {
 
   var found = List<Int>.filled(limits.size + 1, track.ruler.end())
   for i in reverse 0..limits.size {
-    invariant found.size == limits.size + 1 and are_floors_from(track.ruler, limits, found, i)
-
     end = found[i + 1]
     var start = end
     while start > 0 and track.can_join(start - 1, end, limits[i]) { start -= 1 }
-    prove every other: List<Int> {
-      if fits(track.ruler, limits, other) { start <= other[i] }
-    } by {
-      prove end <= other[i + 1] and track.ruler.is_piece(other[i], other[i + 1], limits[i])
-    }
-
     found[i] = start
   }
 

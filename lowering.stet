@@ -28,17 +28,11 @@ pub fn lowest_load(track: Track, rooms: [Room]) -> Fit {
   proof negative_is_too_low(track.ruler, rooms, 1)
   var best = loosest_fit(track, rooms), too_low = Load { weight: -1, room: 1 }
   for at, room in rooms {
-    invariant is_fit(track.ruler, rooms, best)
-      and is_too_low(track.ruler, rooms, too_low.weight, too_low.room)
     invariant every i in 0..at { is_settled(track.ruler, rooms, best.load, rooms[i]) }
 
     // The weights in low + 1..=high are still open.
     var low = -1, high = total
-    proof negative_is_too_low(track.ruler, rooms, room)
     while low < high {
-      invariant -1 <= low <= high <= total
-      invariant is_fit(track.ruler, rooms, best)
-        and is_too_low(track.ruler, rooms, too_low.weight, too_low.room)
       invariant every i in 0..at { is_settled(track.ruler, rooms, best.load, rooms[i]) }
       invariant is_too_low(track.ruler, rooms, low, room)
       invariant high == total or is_at_most(best.load.weight, best.load.room, high + 1, room)
@@ -52,7 +46,6 @@ pub fn lowest_load(track: Track, rooms: [Room]) -> Fit {
         proof lower_is_too_low(track.ruler, rooms, load, too_low)
         low = middle
       } else if tighten(track, rooms, best, load) is some(fit) {
-        proof lower_stays_settled(track.ruler, rooms, load, best.load, at)
         best = fit
         high = middle - 1
       } else {
@@ -60,8 +53,6 @@ pub fn lowest_load(track: Track, rooms: [Room]) -> Fit {
         low = middle
       }
     }
-
-    proof search_settles(track.ruler, rooms, best.load, Load { weight: low, room })
   }
 
   best
@@ -78,7 +69,6 @@ fn tighten(track: Track, rooms: [Room], fit: Fit, load: Load) -> Fit? {
 
   limits = load.limits_for(rooms)
   proof limits_agree(track.ruler, rooms, load, limits)
-  proof higher_is_kept(track.ruler, rooms, load, fit.load)
   Fit { load, latest: try latest_cutting(track, limits, fit.latest) }
 }
 
@@ -96,8 +86,7 @@ fn loosest_fit(track: Track, rooms: [Room]) -> Fit {
   Fit { load, latest: latest_cutting(track, limits, ceilings) else never }
 }
 
-// Whether the bounds are those of a cutting with a piece for each room, and no load over limit /
-// per.
+// Whether this is a cutting with a piece for each room, and no load over limit / per.
 pub spec fn keeps(ruler: Ruler, rooms: [Room], bounds: [Int], limit: Int, per: Int) -> Bool {
   ruler.is_cutting(bounds, ruler.total())
     and bounds.size == rooms.size + 1

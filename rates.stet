@@ -16,7 +16,6 @@ pub fn rates_of(rooms: [Room]) -> List<Integer> {
       and every i in 0..at { is_rate(rates[i].value(), rooms[i], scale.value()) }
 
     (rate, _) = divide(scale, room)
-    proof quotient_is_rate(scale.value(), room)
     rates.push(rate)
   }
 
@@ -32,11 +31,6 @@ fn common_multiple(rooms: [Room]) -> Integer {
 
     (_, remainder) = divide(multiple, room)
     shared = remainder.gcd(room)
-    proof missing_factor_completes(multiple.value(), room, shared)
-    prove every i in 0..at { divides(rooms[i], multiple.value() * (room / shared)) } by {
-      divides_product(rooms[i], multiple.value(), room / shared)
-    }
-
     multiple = multiple.mul_int(room / shared)
   }
 

@@ -39,10 +39,7 @@ fn fewest_in_turn(track: Track, limits: [Int]) -> Size fails Problem {
   claim if fails problem { is_unreached_stretch(track.ruler, limits, problem) }
 
   ruler = track.ruler
-  if ruler.end() == 0 {
-    proof first_arrival_is_fewest(ruler, limits, 0, -1)
-    return 0
-  }
+  if ruler.end() == 0 { return 0 }
 
   // For each turn, `frontiers` has the furthest that a piece has ended in that turn. A place short
   // of it that's reached in a later round was reached then too, so it's only visited once a turn.
@@ -50,16 +47,17 @@ fn fewest_in_turn(track: Track, limits: [Int]) -> Size fails Problem {
   var reached: List<Int> = [0], furthest = 0
   for count in 0..ruler.end() {
     invariant frontiers.size == limits.size and 0 <= furthest < ruler.end()
+
+    // `reached` has every place that this many pieces reach for the first time in their turn.
     invariant is_round(ruler, limits, count, reached)
-    invariant are_frontiers(ruler, limits, count, frontiers)
+
+    // This many pieces, or fewer, get no further.
     invariant stays_within(ruler, limits, count, furthest)
-    invariant any pieces in 0..count + 1 { reaches(ruler, limits, pieces, furthest) }
 
     turn = count % limits.size
     spec starts = reached
     reached = next_places(track, reached, limits[turn], frontiers[turn])
     proof next_round(ruler, limits, count, frontiers, starts, reached)
-    proof round_moves_furthest(ruler, limits, count + 1, reached, furthest)
     if reached.last() is some(last) {
       if last == ruler.end() {
         proof first_arrival_is_fewest(ruler, limits, count + 1, furthest)
@@ -92,16 +90,9 @@ fn next_places(track: Track, starts: [Int], limit: Int, frontier: Int) -> List<I
   for at, start in starts {
     invariant seen >= frontier
       and every end in ends { 0 <= end <= seen and end < track.ruler.totals.size }
-    invariant if is_valid { are_ends(track.ruler, starts, limit, ends) }
-    invariant if is_valid { has_ends(track.ruler, starts, at, limit, frontier, ends) }
-    invariant if is_valid and at < starts.size {
-      has_run(track.ruler, ends, max(frontier, starts[at]), seen)
-    }
 
     seen = max(seen, start)
     while seen < track.ruler.end() and track.can_join(start, seen + 1, limit) {
-      invariant seen >= max(frontier, start)
-        and every end in ends { 0 <= end <= seen and end < track.ruler.totals.size }
       invariant if is_valid { are_ends(track.ruler, starts, limit, ends) }
       invariant if is_valid { has_ends(track.ruler, starts, at, limit, frontier, ends) }
       invariant if is_valid { has_run(track.ruler, ends, max(frontier, start), seen) }

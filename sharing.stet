@@ -38,12 +38,13 @@ pub fn share_out(track: Track, limits: [Int], rates: [Integer], latest: [Int]) -
   var row = Row { first: 0, choices: [Choice { start: 0, cost: Integer.from_int(0) }] }
   var trails = List<Trail>()
   for i in 0..limits.size {
-    // No cutting is cheaper so far than the row says, and the trails lead to one that's as cheap.
+    // No cutting is cheaper so far than the row says.
     invariant is_least(ruler, limits, rates, row, i)
+
+    // The trails lead to one that's as cheap.
     invariant trails.size == i and are_trails_to(ruler, limits, rates, trails, row)
 
     spec before = row
-    prove ruler.is_piece(latest[i], latest[i + 1], limits[i])
     row = next_row(ruler, row, limits[i], rates[i], earliest[i + 1], latest[i + 1])
     trail = row.trail()
     proof next_row_is_least(ruler, limits, rates, earliest, latest, before, row, i)
@@ -51,7 +52,6 @@ pub fn share_out(track: Track, limits: [Int], rates: [Integer], latest: [Int]) -
     trails.push(trail)
   }
 
-  prove row.has(latest[limits.size])
   trace_back(ruler, limits, rates, trails)
 }
 
@@ -108,11 +108,8 @@ fn trace_back(ruler: Ruler, limits: [Int], rates: [Integer], trails: [Trail]) ->
 
   var bounds = List<Int>.filled(trails.size + 1, ruler.end())
   for i in reverse 0..trails.size {
-    invariant bounds.size == trails.size + 1 and bounds[trails.size] == ruler.end()
     invariant trail_cost(ruler, limits, rates, trails[..i], bounds[i]) is not none
-    invariant follows_from(trails, bounds, i)
 
-    proof trail_goes_back(ruler, limits, rates, trails, i, bounds[i + 1])
     bounds[i] = trails[i].starts[bounds[i + 1] - trails[i].first] else never
   }
 

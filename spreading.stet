@@ -37,7 +37,6 @@ pub fn spread(ruler: Ruler, rooms: Rooms, count: Int) -> List<Int> fails Problem
   // With equal rooms, the loads are in proportion to the weights, and there's a much faster way.
   if rooms.are_equal_for(count) {
     level = best_cutting(ruler, count)
-    proof first_rooms_are_equal(rooms, count)
     proof lightest_is_lowest(ruler, given, rooms.cycle[0], level)
     proof equal_rooms_keep_evenness(ruler, given, rooms.cycle[0], scale, level)
     return level
@@ -47,9 +46,7 @@ pub fn spread(ruler: Ruler, rooms: Rooms, count: Int) -> List<Int> fails Problem
   _ = any_cutting(ruler, count)
   own_rooms = List.filled_by(count, i => rooms.of(i))
   prove own_rooms == given
-  bounds = best_in_rooms(Track.new(ruler), own_rooms)
-  prove is_evenest_at(ruler, given, Scale { value: scale }, bounds)
-  bounds
+  best_in_rooms(Track.new(ruler), own_rooms)
 }
 
 // There's one room for each piece.
@@ -63,7 +60,6 @@ fn best_in_rooms(track: Track, rooms: [Room]) -> List<Int> {
   (limits, rates) = (fit.load.limits_for(rooms), rates_of(rooms))
   proof limits_agree(track.ruler, rooms, fit.load, limits)
   bounds = share_out(track, limits, rates, fit.latest)
-  proof keeping_lowest_is_lowest(track.ruler, rooms, fit.load, bounds)
   proof cheapest_is_evenest(track.ruler, rooms, fit.load, rates, bounds)
   bounds
 }

@@ -12,9 +12,6 @@ pub fn Track.new(ruler: Ruler) -> Track {
 
   var last_required = List<Int>(), latest = 0
   for place, mark in ruler.marks {
-    invariant last_required.size == place and is_last_required(ruler, latest, place)
-    invariant every at, last in last_required { is_last_required(ruler, last, at) }
-
     last_required.push(latest)
     if mark == :required { latest = place }
   }

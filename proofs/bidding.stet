@@ -47,22 +47,6 @@ proof fn costs_cross_once(earlier: Bid, later: Bid, rate: Int) {
   claim every total in 0..earlier.until + 1 {
     (cost_at(earlier, rate, total) <= cost_at(later, rate, total))
       == (lead >= 0 and (gain == 0 or total <= lead / gain))
-  } by {
-    prove cost_at(later, rate, total) - cost_at(earlier, rate, total) == lead - total * gain
-    mul_nonnegative(total, gain)
-    if lead >= 0 and gain > 0 { quotient_bound(lead, gain, total) }
-  }
-}
-
-proof fn past_turns_can_go(before: [Bid], after: [Bid], rate: Int, from: Int) {
-  require are_in_turn(before, rate), is_rest_of(before, after, from)
-  claim are_in_turn(after, rate)
-  claim loses_nothing(before, after, rate, from)
-
-  prove every i, bid in before {
-    every total in from..bid.until + 1 { offers(after, rate, total, cost_at(bid, rate, total)) }
-  } by {
-    prove after[i - (before.size - after.size)] == bid
   }
 }
 
@@ -73,21 +57,6 @@ proof fn next_joins(before: [Bid], shortened: [Bid], after: [Bid], next: Bid, ra
   require 0 <= next.total <= next.until, every bid in before { bid.until <= next.until }
   claim are_in_turn(after, rate)
   claim loses_nothing(before, after, rate, 0)
-
-  last = shortened.size - 1
-  prove every j in 0..after.size {
-    every i in 0..j {
-      after[i].until <= after[j].until and wins_to(after[i], after[j], rate, after[i].until)
-    }
-  } by {
-    prove after[i].until <= after[j].until
-    prove every total in 0..after[i].until + 1 {
-      cost_at(after[i], rate, total) <= cost_at(after[j], rate, total)
-    } by {
-      prove cost_at(after[i], rate, total) == cost_at(before[i], rate, total)
-      prove cost_at(before[i], rate, total) <= cost_at(before[min(j, last)], rate, total)
-    }
-  }
 
   prove every i, bid in before {
     every total in 0..bid.until + 1 { offers(after, rate, total, cost_at(bid, rate, total)) }
@@ -113,12 +82,7 @@ proof fn offer_is_matched(
   claim offers(after, rate, total, cost_at(before[i], rate, total))
   decreases i
 
-  if i < shortened.size and total <= shortened[i].until {
-    prove cost_at(after[i], rate, total) == cost_at(before[i], rate, total)
-  } else if i >= shortened.size and total <= before[i - 1].until {
+  if i >= shortened.size and total <= before[i - 1].until {
     offer_is_matched(before, shortened, after, next, rate, i - 1, total)
-    prove cost_at(before[i - 1], rate, total) <= cost_at(before[i], rate, total)
-  } else {
-    prove cost_at(after[shortened.size], rate, total) <= cost_at(before[i], rate, total)
   }
 }

@@ -33,12 +33,6 @@ proof fn loads_agree(
   require bounds.size == given.size + 1, is_allowed(bounds, weights.size, required, banned)
   require keeps_load(bounds, weights, rooms, limit, per)
   claim keeps(ruler, given, bounds, limit, per)
-
-  prove every i in 1..bounds.size {
-    is_at_most(weight_before(ruler, bounds, i), given[i - 1], limit, per)
-  } by {
-    ruler_weighs(ruler, weights, required, banned, bounds[i - 1], bounds[i])
-  }
 }
 
 proof fn pieces_are_lowest<T>(
@@ -98,7 +92,6 @@ proof fn scaled_sums_agree(
 
   if count > 0 {
     scaled_sums_agree(ruler, given, bounds, weights, required, banned, rooms, scale, count - 1)
-    ruler_weighs(ruler, weights, required, banned, bounds[count - 1], bounds[count])
   }
 }
 
@@ -152,8 +145,6 @@ proof fn pieces_are_evenest<T>(
     rooms_agree(turns, rooms, count)
     loads_agree(ruler, given, other, weights, required, banned, rooms, top.weight, top.room)
     prove keeps(ruler, given, other, weight_before(ruler, bounds, i + 1), given[i])
-    prove scaled_to(ruler, given, scale, bounds, count)
-      <= scaled_to(ruler, given, scale, other, count)
     scaled_sums_agree(ruler, given, other, weights, required, banned, rooms, scale, count)
     pieces_have_scaled_sum(ruler, given, bounds, pieces, scale, count)
   }

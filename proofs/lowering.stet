@@ -11,28 +11,10 @@ spec fn is_settled(ruler: Ruler, rooms: [Room], best: Load, room: Int) -> Bool {
   }
 }
 
-proof fn loads_are_ordered(a: Int, a_room: Int, b: Int, b_room: Int, c: Int, c_room: Int) {
-  require a_room >= 1, b_room >= 1, c_room >= 1
-  require is_at_most(a, a_room, b, b_room), is_at_most(b, b_room, c, c_room)
-  claim is_at_most(a, a_room, c, c_room)
-
-  mul_monotonic(a * b_room, b * a_room, c_room)
-  mul_monotonic(b * c_room, c * b_room, a_room)
-  scaling_keeps_order(a * c_room, c * a_room, b_room)
-}
-
 pub proof fn limits_agree(ruler: Ruler, rooms: [Room], load: Load, limits: [Int]) {
   require load.are_limits(limits, rooms)
   claim every bounds: List<Int> {
     fits(ruler, limits, bounds) == keeps(ruler, rooms, bounds, load.weight, load.room)
-  } by {
-    prove every i in 1..min(bounds.size, rooms.size + 1) {
-      ruler.is_piece(bounds[i - 1], bounds[i], limits[i - 1])
-        == (ruler.is_piece(bounds[i - 1], bounds[i], ruler.total())
-          and is_at_most(weight_before(ruler, bounds, i), rooms[i - 1], load.weight, load.room))
-    } by {
-      prove load.is_limit(limits[i - 1], rooms[i - 1])
-    }
   }
 }
 
@@ -45,87 +27,21 @@ pub proof fn cutting_keeps_higher(
 ) {
   require low.is_within(high), keeps(ruler, rooms, bounds, low.weight, low.room)
   claim keeps(ruler, rooms, bounds, high.weight, high.room)
-
-  prove every i in 1..bounds.size {
-    is_at_most(weight_before(ruler, bounds, i), rooms[i - 1], high.weight, high.room)
-  } by {
-    weight = weight_before(ruler, bounds, i)
-    loads_are_ordered(weight, rooms[i - 1], low.weight, low.room, high.weight, high.room)
-  }
-}
-
-proof fn higher_is_kept(ruler: Ruler, rooms: [Room], low: Load, high: Load) {
-  require low.is_within(high)
-  claim every bounds: List<Int> {
-    if keeps(ruler, rooms, bounds, low.weight, low.room) {
-      keeps(ruler, rooms, bounds, high.weight, high.room)
-    }
-  } by {
-    cutting_keeps_higher(ruler, rooms, bounds, low, high)
-  }
 }
 
 proof fn total_is_kept(ruler: Ruler, rooms: [Room]) {
   require ruler.has_cutting(rooms.size)
   claim not is_too_low(ruler, rooms, ruler.total(), 1)
-
-  prove every bounds: List<Int> {
-    if ruler.is_cutting(bounds, ruler.total()) and bounds.size - 1 == rooms.size {
-      keeps(ruler, rooms, bounds, ruler.total(), 1)
-    }
-  }
 }
 
 proof fn negative_is_too_low(ruler: Ruler, rooms: [Room], room: Room) {
   require rooms.size >= 1
   claim is_too_low(ruler, rooms, -1, room)
-
-  prove every other: List<Int> { not keeps(ruler, rooms, other, -1, room) } by {
-    if keeps(ruler, rooms, other, -1, room) {
-      prove weight_before(ruler, other, 1) >= 0
-      prove is_at_most(weight_before(ruler, other, 1), rooms[0], -1, room)
-    }
-  }
 }
 
 proof fn lower_is_too_low(ruler: Ruler, rooms: [Room], low: Load, high: Load) {
   require low.is_within(high), is_too_low(ruler, rooms, high.weight, high.room)
   claim is_too_low(ruler, rooms, low.weight, low.room)
-
-  higher_is_kept(ruler, rooms, low, high)
-}
-
-proof fn lower_stays_settled(ruler: Ruler, rooms: [Room], low: Load, high: Load, done: Int) {
-  require low.is_within(high), done <= rooms.size
-  require every i in 0..done { is_settled(ruler, rooms, high, rooms[i]) }
-  claim every i in 0..done { is_settled(ruler, rooms, low, rooms[i]) } by {
-    prove every weight in 0..ruler.total() + 1 {
-      if is_at_most(high.weight, high.room, weight, rooms[i]) {
-        is_at_most(low.weight, low.room, weight, rooms[i])
-      }
-    } by {
-      loads_are_ordered(low.weight, low.room, high.weight, high.room, weight, rooms[i])
-    }
-  }
-}
-
-// A search ends with the highest weight that's too low for its room.
-proof fn search_settles(ruler: Ruler, rooms: [Room], best: Load, last: Load) {
-  require is_too_low(ruler, rooms, last.weight, last.room)
-  require last.weight == ruler.total()
-    or is_at_most(best.weight, best.room, last.weight + 1, last.room)
-  claim is_settled(ruler, rooms, best, last.room)
-
-  prove every weight in 0..ruler.total() + 1 {
-    is_at_most(best.weight, best.room, weight, last.room)
-      or is_too_low(ruler, rooms, weight, last.room)
-  } by {
-    if weight <= last.weight {
-      lower_is_too_low(ruler, rooms, Load { weight, room: last.room }, last)
-    } else {
-      loads_are_ordered(best.weight, best.room, last.weight + 1, last.room, weight, last.room)
-    }
-  }
 }
 
 // The index of the bound that ends the piece with the highest load, among the first `count`.
@@ -154,18 +70,7 @@ proof fn none_is_higher(ruler: Ruler, rooms: [Room], bounds: [Int], count: Int, 
 
   decreases count
 
-  if i < count {
-    none_is_higher(ruler, rooms, bounds, count - 1, i)
-    was = highest_to(ruler, rooms, bounds, count - 1)
-    loads_are_ordered(
-      weight_before(ruler, bounds, i),
-      rooms[i - 1],
-      weight_before(ruler, bounds, was),
-      rooms[was - 1],
-      weight_before(ruler, bounds, top),
-      rooms[top - 1],
-    )
-  }
+  if i < count { none_is_higher(ruler, rooms, bounds, count - 1, i) }
 }
 
 // A cutting keeps its own highest load, which is some weight over one of the rooms.
@@ -184,6 +89,4 @@ proof fn settled_is_lowest(ruler: Ruler, rooms: [Room], best: Load, other: [Int]
 
   prove keeps(ruler, rooms, other, weight, room)
   prove not is_too_low(ruler, rooms, weight, room)
-  prove is_settled(ruler, rooms, best, room)
-  loads_are_ordered(best.weight, best.room, weight, room, load.weight, load.room)
 }

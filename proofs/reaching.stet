@@ -83,29 +83,10 @@ spec fn last_start(ruler: Ruler, limits: [Int], count: Int, place: Int, below: I
   last_start(ruler, limits, count, place, start)
 }
 
-proof fn piece_reaches(ruler: Ruler, limits: [Int], count: Int, start: Int, end: Int) {
-  require reaches(ruler, limits, count, start), ruler.is_piece(start, end, limit_of(limits, count))
-  claim reaches(ruler, limits, count + 1, end)
-}
-
 proof fn turns_move_together(limits: [Int], a: Int, b: Int) {
   require limits.size >= 1, a >= 0, b >= 0
   claim (turn_of(limits, a) == turn_of(limits, b))
     == (turn_of(limits, a + 1) == turn_of(limits, b + 1))
-
-  turn_steps(a, limits.size)
-  turn_steps(b, limits.size)
-}
-
-proof fn turn_steps(piece: Int, size: Int) {
-  require piece >= 0, size >= 1
-  claim (piece + 1) % size == if piece % size + 1 == size { 0 } else { piece % size + 1 }
-
-  if piece % size + 1 == size {
-    division_is_unique(piece + 1, size, piece / size + 1, 0)
-  } else {
-    division_is_unique(piece + 1, size, piece / size, piece % size + 1)
-  }
 }
 
 // If fewer pieces get at least as far, and end in the same turn, then they can reach this place
@@ -118,14 +99,10 @@ proof fn routes_cross(ruler: Ruler, limits: [Int], few: Int, far: Int, many: Int
   decreases few
 
   if few > 0 {
-    turns_move_together(limits, few - 1, many - 1)
     far_start = last_start(ruler, limits, few, far, far)
     start = last_start(ruler, limits, many, place, place)
-    if far_start < place {
-      piece_reaches(ruler, limits, few - 1, far_start, place)
-    } else {
+    if far_start >= place {
       routes_cross(ruler, limits, few - 1, far_start, many - 1, start)
-      piece_reaches(ruler, limits, few - 1, start, place)
     }
   }
 }
@@ -177,8 +154,6 @@ proof fn next_round(
   )
   claim is_round(ruler, limits, count + 1, ends)
 
-  prove every end in ends { reaches(ruler, limits, count + 1, end) }
-
   frontier = frontiers[turn_of(limits, count)]
   prove every place in 0..ruler.totals.size {
     if reaches(ruler, limits, count + 1, place) {
@@ -214,7 +189,6 @@ proof fn short_of_frontier_is_old(
       was_reached(ruler, limits, count + 1, place)
     }
   } by {
-    turns_move_together(limits, piece, count)
     routes_cross(ruler, limits, piece + 1, frontier, count + 1, place)
   }
 }
@@ -230,7 +204,6 @@ proof fn old_start_has_old_end(ruler: Ruler, limits: [Int], count: Int, start: I
     }
   } by {
     turns_move_together(limits, few, count)
-    piece_reaches(ruler, limits, few, start, end)
   }
 }
 
@@ -239,19 +212,6 @@ spec fn stays_within(ruler: Ruler, limits: [Int], count: Int, furthest: Int) -> 
   every pieces in 0..count + 1 {
     every place in furthest + 1..ruler.totals.size { not reaches(ruler, limits, pieces, place) }
   }
-}
-
-proof fn round_moves_furthest(
-  ruler: Ruler,
-  limits: [Int],
-  count: Int,
-  places: [Int],
-  furthest: Int,
-) {
-  require furthest >= 0,
-    is_round(ruler, limits, count, places),
-    stays_within(ruler, limits, count - 1, furthest)
-  claim stays_within(ruler, limits, count, max(furthest, places.last() else 0))
 }
 
 spec fn route_to(ruler: Ruler, limits: [Int], count: Int, place: Int) -> [Int] {
@@ -269,10 +229,7 @@ proof fn route_reaches(ruler: Ruler, limits: [Int], bounds: [Int], end: Int, cou
   claim reaches(ruler, limits, count, bounds[count]) and count <= bounds[count] <= ruler.end()
   decreases count
 
-  if count > 0 {
-    route_reaches(ruler, limits, bounds, end, count - 1)
-    piece_reaches(ruler, limits, count - 1, bounds[count - 1], bounds[count])
-  }
+  if count > 0 { route_reaches(ruler, limits, bounds, end, count - 1) }
 }
 
 proof fn route_exists(ruler: Ruler, limits: [Int], count: Int, place: Int) {

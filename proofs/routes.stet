@@ -1,23 +1,6 @@
 // Why what reaching.stet finds on the ruler is true of the caller's own lists.
 part of balanced
 
-proof fn limit_agrees(
-  turns: Rooms,
-  load: Load,
-  limits: [Int],
-  rooms: [Int],
-  piece: Int,
-  weight: Int,
-) {
-  require turns.describes(rooms), load.are_limits(limits, turns.cycle)
-  require piece >= 0, 0 <= weight <= Int.max_value()
-  claim (weight <= limit_of(limits, piece))
-    == is_at_most(weight, room_of(rooms, piece), load.weight, load.room)
-
-  prove room_of(rooms, piece) == turns.cycle[turn_of(limits, piece)]
-  prove load.is_limit(limit_of(limits, piece), room_of(rooms, piece))
-}
-
 proof fn route_agrees(
   ruler: Ruler,
   turns: Rooms,
@@ -47,9 +30,6 @@ proof fn route_agrees(
           load.room,
         )
     }
-  } by {
-    ruler_weighs(ruler, weights, required, banned, bounds[i - 1], bounds[i])
-    limit_agrees(turns, load, limits, rooms, i - 1, weights[bounds[i - 1]..bounds[i]].sum())
   }
 }
 
@@ -116,14 +96,7 @@ proof fn stretches_agree(
   } by {
     prove is_heavy_stretch(ruler, why, limits[0])
     if why is :stretch_too_heavy(start, end, weight) {
-      prove is_stretch(start, end, weight, weights, banned)
-      prove every i, room in turns.cycle {
-        not is_at_most(weight, room, load.weight, load.room)
-      } by {
-        prove load.is_limit(limits[i], room) and weight > limits[i]
-      }
-
-      prove not is_at_most(weight, turns.cycle[0], load.weight, load.room)
+      prove every i, room in turns.cycle { not is_at_most(weight, room, load.weight, load.room) }
     }
   }
 

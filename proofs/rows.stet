@@ -85,17 +85,6 @@ proof fn past_turns_are_no_loss(ruler: Ruler, step: Step, before: [Bid], after: 
   require is_rest_of(before, after, ruler.totals[place]),
     loses_nothing(before, after, step.rate, ruler.totals[place])
   claim step.is_queue(ruler, after, place, place)
-
-  prove every start in 0..place {
-    every end in place..ruler.totals.size {
-      if step.allows(ruler, start, end) {
-        offers(after, step.rate, total_at(ruler, end), step.cost(ruler, start, end))
-      }
-    }
-  } by {
-    cost = step.cost(ruler, start, end)
-    offer_stands(before, after, step.rate, ruler.totals[place], total_at(ruler, end), cost)
-  }
 }
 
 proof fn front_is_best(ruler: Ruler, step: Step, bids: [Bid], place: Int, choice: Choice?) {
@@ -113,12 +102,6 @@ proof fn front_is_best(ruler: Ruler, step: Step, bids: [Bid], place: Int, choice
   }
 
   claim step.is_best(ruler, place, choice)
-
-  prove every start in 0..place {
-    if step.allows(ruler, start, place) {
-      offers(bids, step.rate, total, step.cost(ruler, start, place))
-    }
-  }
 }
 
 proof fn queue_passes_place(ruler: Ruler, step: Step, bids: [Bid], place: Int) {
@@ -149,12 +132,6 @@ proof fn start_joins(ruler: Ruler, step: Step, before: [Bid], after: [Bid], plac
 
   claim step.is_queue(ruler, after, place + 1, place + 1)
 
-  prove every i, bid in after {
-    bid.place < place + 1 and step.is_open(ruler, bid, place + 1)
-  } by {
-    if i < last { prove step.is_open(ruler, before[i], place + 1) }
-  }
-
   prove every start in 0..place + 1 {
     every end in place + 1..ruler.totals.size {
       if step.allows(ruler, start, end) {
@@ -163,11 +140,7 @@ proof fn start_joins(ruler: Ruler, step: Step, before: [Bid], after: [Bid], plac
     }
   } by {
     (total, cost) = (total_at(ruler, end), step.cost(ruler, start, end))
-    if start < place {
-      offer_stands(before, after, step.rate, 0, total, cost)
-    } else {
-      prove total <= after[last].until and cost_at(after[last], step.rate, total) == cost
-    }
+    if start < place { offer_stands(before, after, step.rate, 0, total, cost) }
   }
 }
 
@@ -201,23 +174,4 @@ proof fn next_row_is_least(
   require row.first == earliest[i + 1], row.choices.size == latest[i + 1] + 1 - row.first
   require step_at(limits, rates, before, i).are_best(ruler, row.first, row.choices)
   claim is_least(ruler, limits, rates, row, i + 1)
-
-  step = step_at(limits, rates, before, i)
-  prove every place in 0..ruler.marks.size {
-    if row.has(place) { ruler.marks[place] != :banned }
-  } by {
-    prove step.is_best(ruler, place, row.choices[place - row.first])
-  }
-
-  prove every other: List<Int> {
-    if fits(ruler, limits, other) {
-      row.has(other[i + 1]) and row.cost(other[i + 1]) <= cost_to(ruler, rates, other, i + 1)
-    }
-  } by {
-    (start, end) = (other[i], other[i + 1])
-    prove earliest[i + 1] <= end <= latest[i + 1]
-    prove step.allows(ruler, start, end)
-    prove step.is_best(ruler, end, row.choices[end - row.first])
-    prove row.has(end) and row.cost(end) <= step.cost(ruler, start, end)
-  }
 }

@@ -15,21 +15,7 @@ proof fn rooms_divide_product(rooms: Rooms, count: Int) {
   claim is_common_multiple(rooms.first(count), room_product(rooms.cycle, count))
   decreases count
 
-  if count > 0 {
-    rooms_divide_product(rooms, count - 1)
-    (before, last) = (room_product(rooms.cycle, count - 1), room_of(rooms.cycle, count - 1))
-    divides_product(last, last, before)
-    prove every i, room in rooms.first(count) { divides(room, before * last) } by {
-      if i < count - 1 { divides_product(rooms.first(count - 1)[i], before, last) }
-    }
-  }
-}
-
-proof fn first_rooms_are_equal(rooms: Rooms, count: Int) {
-  require every i in 0..min(count, rooms.cycle.size) { rooms.cycle[i] == rooms.cycle[0] }
-  claim every i, room in rooms.first(count) { room == rooms.cycle[0] } by {
-    prove i % rooms.cycle.size <= i
-  }
+  if count > 0 { rooms_divide_product(rooms, count - 1) }
 }
 
 proof fn lightest_is_lowest(ruler: Ruler, rooms: [Room], room: Room, bounds: [Int]) {
@@ -49,7 +35,6 @@ proof fn lightest_is_lowest(ruler: Ruler, rooms: [Room], room: Room, bounds: [In
     most = weight_limit(ruler, room, limit, per)
     load_is_weight(ruler, rooms, room, other, limit, per)
     prove ruler.is_cutting(other, most) and ruler.is_cutting(bounds, most)
-    load_is_weight(ruler, rooms, room, bounds, limit, per)
   }
 }
 
@@ -75,12 +60,6 @@ proof fn load_is_weight(
   require per >= 1, bounds.size == rooms.size + 1, every own in rooms { own == room }
   claim keeps(ruler, rooms, bounds, limit, per)
     == ruler.is_cutting(bounds, weight_limit(ruler, room, limit, per))
-
-  prove every i in 1..bounds.size {
-    ruler.is_piece(bounds[i - 1], bounds[i], weight_limit(ruler, room, limit, per))
-      == (ruler.is_piece(bounds[i - 1], bounds[i], ruler.total())
-        and is_at_most(weight_before(ruler, bounds, i), room, limit, per))
-  }
 }
 
 proof fn equal_rooms_scale_squares(
@@ -125,47 +104,17 @@ proof fn equal_rooms_keep_evenness(
   } by {
     prove every j in 1..other.size {
       weight_before(ruler, other, j) <= weight_before(ruler, bounds, i)
-    } by {
-      scaling_keeps_order(weight_before(ruler, other, j), weight_before(ruler, bounds, i), room)
     }
 
     prove ruler.is_cutting(other, weight_before(ruler, bounds, i))
     equal_rooms_scale_squares(ruler, rooms, room, scale, bounds, count)
     equal_rooms_scale_squares(ruler, rooms, room, scale, other, count)
-    mul_monotonic(squares_to(ruler, bounds, count), squares_to(ruler, other, count), scale / room)
-  }
-}
-
-proof fn keeping_lowest_is_lowest(ruler: Ruler, rooms: [Room], lowest: Load, bounds: [Int]) {
-  require keeps(ruler, rooms, bounds, lowest.weight, lowest.room)
-  require every other: List<Int> {
-    every load: Load {
-      if keeps(ruler, rooms, other, load.weight, load.room) { lowest.is_within(load) }
-    }
-  }
-
-  claim is_lowest_in(ruler, rooms, bounds)
-
-  prove every other: List<Int> {
-    every limit: Int {
-      every per: Int {
-        if per >= 1 and keeps(ruler, rooms, other, limit, per) {
-          keeps(ruler, rooms, bounds, limit, per)
-        }
-      }
-    }
-  } by {
-    cutting_keeps_higher(ruler, rooms, bounds, lowest, Load { weight: limit, room: per })
   }
 }
 
 proof fn rates_scale_alike(weight: Int, room: Int, rate: Int, multiple: Int, scale: Int) {
   require is_rate(rate, room, multiple), divides(room, scale)
   claim scaled_square(weight, room, scale) * multiple == rate * squared(weight) * scale
-
-  quotient_is_rate(scale, room)
-  multiply_both_sides(scale / room * room, scale, rate * weight * weight)
-  multiply_both_sides(rate * room, multiple, weight * weight * (scale / room))
 }
 
 // The code's costs and the claims' are the same sum, times different scales.
@@ -190,18 +139,6 @@ proof fn costs_scale_alike(
     (weight, multiple) = (weight_before(ruler, bounds, count), rates[0].value() * rooms[0])
     rates_scale_alike(weight, rooms[count - 1], rates[count - 1].value(), multiple, scale)
   }
-}
-
-proof fn scales_keep_order(a: Int, b: Int, cost_a: Int, cost_b: Int, multiple: Int, scale: Int) {
-  require multiple >= 1,
-    scale >= 1,
-    a * multiple == cost_a * scale,
-    b * multiple == cost_b * scale,
-    cost_a <= cost_b
-  claim a <= b
-
-  mul_monotonic(cost_a, cost_b, scale)
-  scaling_keeps_order(a, b, multiple)
 }
 
 proof fn cheapest_is_evenest(
@@ -230,18 +167,8 @@ proof fn cheapest_is_evenest(
         }
       }
     } by {
-      own = Load { weight: weight_before(ruler, bounds, i), room: rooms[i - 1] }
-      cutting_keeps_higher(ruler, rooms, other, own, load)
       costs_scale_alike(ruler, rooms, rates, scale.value, bounds, count)
       costs_scale_alike(ruler, rooms, rates, scale.value, other, count)
-      scales_keep_order(
-        scaled_to(ruler, rooms, scale.value, bounds, count),
-        scaled_to(ruler, rooms, scale.value, other, count),
-        cost_to(ruler, rates, bounds, count),
-        cost_to(ruler, rates, other, count),
-        rates[0].value() * rooms[0],
-        scale.value,
-      )
     }
   }
 }

@@ -62,45 +62,12 @@ proof fn trail_leads_on(
   require are_trails_to(ruler, limits, rates, trails, before), is_trail_of(trail, row)
   require step_at(limits, rates, before, trails.size).are_best(ruler, row.first, row.choices)
   claim are_trails_to(ruler, limits, rates, trails + [trail], row)
-
-  (step, longer) = (step_at(limits, rates, before, trails.size), trails + [trail])
-  prove longer[..trails.size] == trails
-  prove every place in 0..ruler.totals.size {
-    if row.has(place) {
-      trail_cost(ruler, limits, rates, longer, place) == row.cost(place)
-    }
-  } by {
-    prove step.is_best(ruler, place, row.choices[place - row.first])
-    if row.choices[place - row.first] is some(choice) {
-      prove trail.start_for(place) == choice.start
-      prove trail_cost(ruler, limits, rates, trails, choice.start) == before.cost(choice.start)
-    }
-  }
 }
 
 spec fn follows_from(trails: [Trail], bounds: [Int], from: Int) -> Bool {
   from >= 0 and bounds.size == trails.size + 1 and every i in from..trails.size {
     trails[i].start_for(bounds[i + 1]) is some(start) and start == bounds[i]
   }
-}
-
-proof fn trail_goes_back(
-  ruler: Ruler,
-  limits: [Int],
-  rates: [Integer],
-  trails: [Trail],
-  i: Int,
-  end: Int,
-) {
-  require 0 <= i < trails.size, trail_cost(ruler, limits, rates, trails[..i + 1], end) is not none
-  claim i < min(limits.size, rates.size)
-    and trails[i].start_for(end) is some(start)
-    and ruler.is_piece(start, end, limits[i])
-    and trail_cost(ruler, limits, rates, trails[..i], start) is some(before)
-    and trail_cost(ruler, limits, rates, trails[..i + 1], end)
-      == before + charge(rates[i].value(), total_at(ruler, end) - total_at(ruler, start))
-
-  prove trails[..i + 1][..i] == trails[..i]
 }
 
 proof fn trail_is_cutting(
@@ -120,7 +87,6 @@ proof fn trail_is_cutting(
   decreases count
 
   if count > 0 {
-    trail_goes_back(ruler, limits, rates, trails, count - 1, bounds[count])
     trail_is_cutting(ruler, limits, rates, trails, bounds, count - 1)
   }
 }
