@@ -145,8 +145,8 @@ With unequal rooms, they grow like this at worst:
 - Which problem is reported when there are several, such as that a stretch that's too heavy comes
   before one that never fits.
 - The wording of the messages.
-- The speed, which test/large.stet prints. Its only limit is a loose one, of 20 seconds for a call
-  with rooms.
+- The speed, which test/large.stet and test/weeks.stet print. The only limit is a loose one, of 20
+  seconds for a call with rooms.
 
 The tests also compare `split` with every cutting of up to 9 items, and with a textbook table for up
 to 200, both with small weights and with totals near the largest Int. With rooms, the table goes up
