@@ -141,7 +141,7 @@ pub fn split<T>(
   ruler = Ruler.new(items.map(weight_of), required, banned)
   proof ruler_always_agrees(ruler, weights, required, banned)
   turns = Rooms.new(rooms)
-  prove if are_rooms_equal { turns.are_equal_for(count) }
+  proof equal_rooms_agree(turns, rooms, count)
   bounds = spreading.spread(ruler, turns, count)
   spans = splitting.spans_of(ruler, bounds)
   pieces = List.filled_by(spans.size, i => {
@@ -152,10 +152,7 @@ pub fn split<T>(
   proof pieces_agree(ruler, bounds, pieces, weights, required, banned)
   proof pieces_are_lowest(ruler, turns, bounds, pieces, weights, required, banned, rooms)
   proof pieces_are_evenest(ruler, turns, bounds, pieces, weights, required, banned, rooms)
-  prove if are_rooms_equal { is_each_cut_fair(pieces, weights, required, banned) } by {
-    pieces_are_fair(ruler, bounds, pieces, weights, required, banned)
-  }
-
+  proof evenest_pieces_are_fair(ruler, bounds, pieces, weights, required, banned)
   proof squares_agree(ruler, weights, required, banned)
   proof pieces_have_squares(ruler, bounds, pieces, count)
   pieces

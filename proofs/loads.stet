@@ -149,3 +149,24 @@ proof fn pieces_are_evenest<T>(
     pieces_have_scaled_sum(ruler, given, bounds, pieces, scale, count)
   }
 }
+
+proof fn equal_rooms_agree(turns: Rooms, rooms: [Int], count: Int) {
+  require turns.describes(rooms), Int.min_value() <= count <= Int.max_value()
+  claim if every room in rooms { room == rooms[0] } { turns.are_equal_for(count) }
+}
+
+// Only equal rooms promise the cutting that's evenest by weight alone.
+proof fn evenest_pieces_are_fair<T>(
+  ruler: Ruler,
+  bounds: [Int],
+  pieces: [Piece<T>],
+  weights: [Int],
+  required: [Int],
+  banned: [Int],
+) {
+  require ruler.describes(weights, required, banned), ruler.is_cutting(bounds, ruler.total())
+  require lie_between(ruler, bounds, pieces)
+  claim if is_evenest(ruler, bounds) { is_each_cut_fair(pieces, weights, required, banned) } by {
+    pieces_are_fair(ruler, bounds, pieces, weights, required, banned)
+  }
+}
