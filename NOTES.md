@@ -5,6 +5,9 @@
   list. So one item of 50, under a limit of 1 with rooms 1, 100, "never falls in a piece with enough
   room". The alternative is to count only as many rooms as there could be pieces, and call it too
   heavy.
+- **Does "existing callers keep their code" cover patterns?** Calls are unchanged, and so is building
+  a Piece. But a piece now tells its room and there are two more problems, so a pattern that lists
+  all of Piece's fields needs `..`, and a `match` on Problem with no `else` needs two more arms.
 
 ## Rules that must always hold
 A piece's load is its weight divided by its room. With no rooms, every room is 1.
