@@ -1,13 +1,10 @@
 # Notes
 
 ## Open questions about the spec
-- **Does "too heavy for every room" count spare rooms?** Here it does: it means every room in the
-  list. So one item of 50, under a limit of 1 with rooms 1, 100, "never falls in a piece with enough
-  room". The alternative is to count only as many rooms as there could be pieces, and call it too
-  heavy.
-- **Does "existing callers keep their code" cover patterns?** Calls are unchanged, and so is building
-  a Piece. But a piece now tells its room and there are two more problems, so a pattern that lists
-  all of Piece's fields needs `..`, and a `match` on Problem with no `else` needs two more arms.
+- **What if weightless items can't all go to the piece before?** Moving them could empty a piece,
+  undo a required cut or make a banned one. Rules 1 and 2 win, and as many go as can, though that
+  parts a row of them. So 5, 0, 0, 5 with place 3 banned gives [5, 0], [0, 5]. The alternative is to
+  leave the whole row where it was.
 
 ## Rules that must always hold
 A piece's load is its weight divided by its room. With no rooms, every room is 1.
@@ -22,10 +19,16 @@ A piece's load is its weight divided by its room. With no rooms, every room is 1
 6. I'm refused only if my input is invalid or my demands can't be met, and I'm told the count, the
    stretch, the place, the room or the item that's responsible. For a limit, that's only if no count
    would do.
+7. Turning `weightless_with_previous` on changes no piece's weight or room, and no refusal.
+8. With it off, or with no weightless items, I get the very same pieces as before there was such an
+   option.
 
 ## Other rules
 - If several cuttings are equally low and equally even, the same input always gets the same one,
   but which one isn't promised. So weightless items aren't shared out evenly.
+- With `weightless_with_previous`, a required cut may come to lie between two other pieces, if that
+  lets more items go back. So 5, 0, 0, 5 in 3 pieces with place 2 required gives [5, 0], [0], [5],
+  and never [5], [0], [0, 5].
 - If the rooms that the pieces get are all equal, the cutting is the same as with no rooms, whatever
   the spare rooms are.
 - An empty list splits into 0 pieces and no other count, and needs 0 pieces under any limit.
