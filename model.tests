@@ -21,25 +21,38 @@ pub fn Case.of(entries: [(Weight, Demand)]) -> Case {
   made
 }
 
+// Makes over half of the small weights 0, and keeps some that are barely more.
+pub fn Case.mostly_weightless(self) -> Case {
+  Case { ..self, weights: @weights.map(weight => if weight % 2 == 0 { 0 } else { weight }) }
+}
+
 // Returns the weights of the pieces, for each allowed cutting.
 pub fn Case.cuttings(self) -> List<List<Int>> {
-  if @weights.is_empty() { return [[]] }
+  @allowed_bounds().map(bounds => @weights_between(bounds))
+}
+
+// Returns 0, the places of the cuts and the list's size, for each allowed cutting.
+pub fn Case.allowed_bounds(self) -> List<List<Int>> {
+  if @weights.is_empty() { return [[0]] }
 
   var found = List<List<Int>>()
   for choice in 0..1 << (@weights.size - 1) {
-    var pieces: List<Int> = [@weights[0]], is_allowed = true
+    var bounds: List<Int> = [0], is_allowed = true
     for place in 1..@weights.size {
       is_cut = (choice >> (place - 1)) & 1 == 1
       if is_cut and @banned.has(place) { is_allowed = false }
       if not is_cut and @required.has(place) { is_allowed = false }
-      if is_cut { pieces.push(0) }
-      pieces[pieces.size - 1] += @weights[place]
+      if is_cut { bounds.push(place) }
     }
 
-    if is_allowed { found.push(pieces) }
+    if is_allowed { found.push(bounds + [@weights.size]) }
   }
 
   found
+}
+
+pub fn Case.weights_between(self, bounds: [Int]) -> List<Int> {
+  List.filled_by(bounds.size - 1, i => @weights[bounds[i]..bounds[i + 1]].sum())
 }
 
 // Returns the first run of items that can't be cut apart and is over the limit, with its weight.
