@@ -13,6 +13,7 @@ must terminate
 must be proved
 
 import ./costs { same_run, squared, squares, squares_to, total_at, weight_before }
+import ./delaying { delay_cuts }
 import ./lowering { keeps }
 import ./packing { is_heavy_stretch }
 import ./problem
@@ -37,6 +38,9 @@ pub data Piece<T> { start: Size, items: [T], weight: Int, room: Int = 1 }
 // Cuts the items into `count` pieces, so that the highest load is as low as possible. Of the
 // cuttings that do that, it returns one with the least sum of weight squared divided by room, which
 // is the most even.
+//
+// With `weightless_with_previous`, items that weigh 0 and would open a piece close the piece before
+// instead, as far as they can without emptying a piece, or going against `required` or `banned`.
 pub fn split<T>(
   items: [T],
   count: Int,
@@ -44,6 +48,7 @@ pub fn split<T>(
   required: [Int] = [],
   banned: [Int] = [],
   rooms: [Int] = [],
+  weightless_with_previous: Bool = false,
 ) -> List<Piece<T>> fails Problem {
   spec weights = items.map(weight_of)
   spec scale = room_product(rooms, count)
@@ -142,7 +147,8 @@ pub fn split<T>(
   proof ruler_always_agrees(ruler, weights, required, banned)
   turns = Rooms.new(rooms)
   proof equal_rooms_agree(turns, rooms, count)
-  bounds = spreading.spread(ruler, turns, count)
+  best = spreading.spread(ruler, turns, count)
+  bounds = if weightless_with_previous { delay_cuts(ruler, best) } else { best }
   spans = splitting.spans_of(ruler, bounds)
   pieces = List.filled_by(spans.size, i => {
     (span, room) = (spans[i], turns.of(i))
