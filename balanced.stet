@@ -13,7 +13,7 @@ must terminate
 must be proved
 
 import ./costs { same_run, squared, squares, squares_to, total_at, weight_before }
-import ./delaying { delay_cuts }
+import ./delaying { alike_is_as_good, delay_cuts }
 import ./lowering { keeps }
 import ./packing { is_heavy_stretch }
 import ./problem
@@ -148,7 +148,9 @@ pub fn split<T>(
   turns = Rooms.new(rooms)
   proof equal_rooms_agree(turns, rooms, count)
   best = spreading.spread(ruler, turns, count)
+  spec found = best
   bounds = if weightless_with_previous { delay_cuts(ruler, best) } else { best }
+  proof alike_is_as_good(ruler, turns.first(count), room_product(turns.cycle, count), found, bounds)
   spans = splitting.spans_of(ruler, bounds)
   pieces = List.filled_by(spans.size, i => {
     (span, room) = (spans[i], turns.of(i))

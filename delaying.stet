@@ -1,7 +1,12 @@
 // Moves cuts later, past weightless items, so that those close a piece rather than open the next.
-import ./costs { total_at }
+import ./costs { squares_to, total_at, weight_before }
 import ./fitting { is_no_later }
+import ./rooms { Room }
 import ./ruler { Ruler }
+import ./splitting { is_evenest }
+import ./spreading { is_evenest_in, is_lightest, is_lowest_in, scaled_to }
+
+part proofs/delaying
 
 // Returns the latest cutting whose pieces weigh the same as these. Each pass visits a place at most
 // once, however many cuts there are in one run of weightless items.
