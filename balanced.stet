@@ -13,7 +13,7 @@ must terminate
 must be proved
 
 import ./costs { same_run, squared, squares, squares_to, total_at, weight_before }
-import ./delaying { alike_is_as_good, delay_cuts }
+import ./delaying { alike_is_as_good, delay_cuts, is_latest_like, weigh_alike }
 import ./lowering { keeps }
 import ./packing { is_heavy_stretch }
 import ./problem
@@ -133,6 +133,11 @@ pub fn split<T>(
   // with a neighbor.
   claim if succeeds and are_rooms_equal { is_each_cut_fair(result, weights, required, banned) }
 
+  // With the option on, a weightless item only opens a later piece if it has to.
+  claim if succeeds and weightless_with_previous {
+    is_each_cut_late(result, weights, required, banned)
+  }
+
   claim if succeeds {
     is_valid_input(weights, required, banned) and are_valid_rooms(rooms)
   }
@@ -161,6 +166,7 @@ pub fn split<T>(
   proof pieces_are_lowest(ruler, turns, bounds, pieces, weights, required, banned, rooms)
   proof pieces_are_evenest(ruler, turns, bounds, pieces, weights, required, banned, rooms)
   proof evenest_pieces_are_fair(ruler, bounds, pieces, weights, required, banned)
+  proof latest_pieces_are_late(ruler, found, bounds, pieces, weights, required, banned)
   proof squares_agree(ruler, weights, required, banned)
   proof pieces_have_squares(ruler, bounds, pieces, count)
   pieces
@@ -246,6 +252,22 @@ pub spec fn is_each_cut_fair<T>(
         or banned.has(place)
         or max(weights[left.start..place].sum(), weights[place..end].sum())
           >= max(left.weight, right.weight)
+    }
+  }
+}
+
+// No cut could move later past items that weigh nothing, and still leave its piece an item.
+pub spec fn is_each_cut_late<T>(
+  pieces: [Piece<T>],
+  weights: [Int],
+  required: [Int],
+  banned: [Int],
+) -> Bool {
+  every i in 1..pieces.size {
+    start = pieces[i].start
+    end = if i + 1 < pieces.size { pieces[i + 1].start } else { weights.size }
+    end <= weights.size and every place in start + 1..end {
+      required.has(start) or banned.has(place) or weights[start..place].sum() > 0
     }
   }
 }

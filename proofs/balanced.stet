@@ -185,3 +185,49 @@ spec fn heaviest_to(ruler: Ruler, bounds: [Int], count: Int) -> Int {
   last = total_at(ruler, bounds[count]) - total_at(ruler, bounds[count - 1])
   if last > total_at(ruler, bounds[top]) - total_at(ruler, bounds[top - 1]) { count } else { top }
 }
+
+// Only the option promises the latest of the cuttings whose pieces weigh the same.
+proof fn latest_pieces_are_late<T>(
+  ruler: Ruler,
+  best: [Int],
+  bounds: [Int],
+  pieces: [Piece<T>],
+  weights: [Int],
+  required: [Int],
+  banned: [Int],
+) {
+  require ruler.describes(weights, required, banned), ruler.is_cutting(bounds, ruler.total())
+  require lie_between(ruler, bounds, pieces), weigh_alike(ruler, best, bounds)
+  claim if is_latest_like(ruler, best, bounds) {
+    is_each_cut_late(pieces, weights, required, banned)
+  } by {
+    prove every i in 1..pieces.size {
+      every place in bounds[i] + 1..bounds[i + 1] {
+        if not required.has(bounds[i]) and not banned.has(place) {
+          weights[bounds[i]..place].sum() > 0
+        }
+      }
+    } by {
+      prove ruler.is_piece(bounds[i - 1], bounds[i], ruler.total())
+      prove ruler.is_piece(bounds[i], bounds[i + 1], ruler.total())
+      cut_would_pass_weight(ruler, best, bounds, i, place)
+      ruler_weighs(ruler, weights, required, banned, bounds[i], place)
+    }
+  }
+}
+
+// Otherwise, moving the cut would give a later cutting with the same weights.
+proof fn cut_would_pass_weight(ruler: Ruler, best: [Int], bounds: [Int], i: Int, place: Int) {
+  require ruler.is_cutting(bounds, ruler.total())
+  require weigh_alike(ruler, best, bounds), is_latest_like(ruler, best, bounds)
+  require 1 <= i < bounds.size - 1, bounds[i] < place < bounds[i + 1]
+  require ruler.marks[bounds[i]] != :required, ruler.marks[place] != :banned
+  claim total_at(ruler, place) > total_at(ruler, bounds[i])
+
+  if total_at(ruler, place) <= total_at(ruler, bounds[i]) {
+    moved = bounds.with_item_at(i, place)
+    prove ruler.is_cutting(moved, ruler.total())
+    prove weigh_alike(ruler, best, moved)
+    prove moved[i] <= bounds[i]
+  }
+}
