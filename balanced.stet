@@ -138,6 +138,14 @@ pub fn split<T>(
     is_each_cut_late(result, weights, required, banned)
   }
 
+  // The weights are those of a cutting that's chosen without the option. proved.stet uses this to
+  // compare a call that has it on with one that has it off.
+  claim if succeeds {
+    plain = Ruler.new(weights, required, banned)
+    chosen = spreading.spread(plain, Rooms.new(rooms), count)
+    every i, piece in result { piece.weight == weight_before(plain, chosen, i + 1) }
+  }
+
   claim if succeeds {
     is_valid_input(weights, required, banned) and are_valid_rooms(rooms)
   }

@@ -1,7 +1,7 @@
 // This file is only here for its proofs. A generic function's claims are proved for the item types
 // and weight functions that the package gives it, so this gives it numbers and texts, and weighs
 // them on a scale that could say anything.
-import ./balanced { Piece, fewest_pieces, split }
+import ./balanced { Piece, are_pieces_of, fewest_pieces, split }
 import ./terms { are_valid_rooms, is_allowed, is_valid_input, keeps_load, room_of }
 
 // Nothing provides this port, so a proof knows only that the same item always weighs the same. That
@@ -17,8 +17,9 @@ pub fn split_numbers(
   required: [Int],
   banned: [Int],
   rooms: [Int],
+  weightless_with_previous: Bool,
 ) -> List<Piece<Int>> {
-  split(numbers, count, Scale.weigh_number, required, banned, rooms)
+  split(numbers, count, Scale.weigh_number, required, banned, rooms, weightless_with_previous)
 }
 
 pub fn split_texts(
@@ -27,8 +28,17 @@ pub fn split_texts(
   required: [Int],
   banned: [Int],
   rooms: [Int],
+  weightless_with_previous: Bool,
 ) -> List<Piece<Text>> {
-  split(texts, count, text => Scale.weigh_text(text), required, banned, rooms)
+  split(
+    texts,
+    count,
+    text => Scale.weigh_text(text),
+    required,
+    banned,
+    rooms,
+    weightless_with_previous,
+  )
 }
 
 pub fn count_texts(
@@ -48,6 +58,7 @@ pub fn split_under(
   required: [Int],
   banned: [Int],
   rooms: [Int],
+  weightless_with_previous: Bool,
 ) -> List<Piece<Int>>? {
   spec weights = numbers.map(Scale.weigh_number)
 
@@ -70,5 +81,73 @@ pub fn split_under(
     return none
   }
 
-  split(numbers, count, Scale.weigh_number, required, banned, rooms)
+  split(numbers, count, Scale.weigh_number, required, banned, rooms, weightless_with_previous)
+}
+
+// Returns the pieces with `weightless_with_previous` off, and then on.
+pub fn split_both_ways(
+  numbers: [Int],
+  count: Int,
+  required: [Int],
+  banned: [Int],
+  rooms: [Int],
+) -> (List<Piece<Int>>, List<Piece<Int>>) {
+  spec weights = numbers.map(Scale.weigh_number)
+
+  // The option changes no piece's weight or room.
+  claim if succeeds {
+    (off, on) = result
+    on.size == off.size
+      and every i, piece in on { piece.weight == off[i].weight and piece.room == off[i].room }
+  }
+
+  // With no weightless items, it changes nothing.
+  claim if succeeds and not weights.has(0) { identical(result.0, result.1) }
+
+  off = split(numbers, count, Scale.weigh_number, required, banned, rooms, false)
+  on = split(numbers, count, Scale.weigh_number, required, banned, rooms, true)
+  proof if not weights.has(0) { weights_fix_pieces(off, on, numbers, weights) }
+  (off, on)
+}
+
+// If every item has weight, the weights of the pieces say where each one starts.
+proof fn weights_fix_pieces(off: [Piece<Int>], on: [Piece<Int>], numbers: [Int], weights: [Int]) {
+  require are_pieces_of(off, numbers, weights), are_pieces_of(on, numbers, weights)
+  require on.size == off.size, every i, piece in on { piece.weight == off[i].weight }
+  require every weight in weights { weight > 0 }
+  claim every i, piece in on {
+    piece.start == off[i].start and identical(piece.items, off[i].items)
+  }
+
+  prove every i in 0..on.size { on[i].start == off[i].start } by {
+    weights_fix_start(off, on, numbers, weights, i)
+  }
+}
+
+proof fn weights_fix_start(
+  off: [Piece<Int>],
+  on: [Piece<Int>],
+  numbers: [Int],
+  weights: [Int],
+  i: Int,
+) {
+  require are_pieces_of(off, numbers, weights), are_pieces_of(on, numbers, weights)
+  require on.size == off.size, every j, piece in on { piece.weight == off[j].weight }
+  require 0 <= i < on.size, every weight in weights { weight > 0 }
+  claim on[i].start == off[i].start
+  decreases i
+
+  if i > 0 {
+    weights_fix_start(off, on, numbers, weights, i - 1)
+    weight_fixes_end(weights, on[i - 1].start, on[i].start, off[i].start)
+  }
+}
+
+proof fn weight_fixes_end(weights: [Int], start: Int, end: Int, other: Int) {
+  require every weight in weights { weight > 0 }
+  require 0 <= start <= end <= weights.size, start <= other <= weights.size
+  require weights[start..end].sum() == weights[start..other].sum()
+  claim end == other
+
+  prove end == other or weights[min(end, other)..max(end, other)].sum() > 0
 }
