@@ -57,10 +57,32 @@ fn main() {
 [18, 9] is 27 of 30 pages
 ```
 
+## Weightless items
+An item that weighs 0 may open a piece, which suits a heading. Review questions count for no pages
+either, but they belong with the chapter before them:
+
+```stet
+import books/balanced
+
+fn main() {
+  pages = [12, 0, 9, 0, 21, 0, 17, 0, 4, 0]
+
+  for day in balanced.split(pages, 3, n => n, weightless_with_previous: true) {
+    Console.print("{day.items} is {day.weight} pages")
+  }
+}
+```
+```text
+[12, 0, 9, 0] is 21 pages
+[21, 0] is 21 pages
+[17, 0, 4, 0] is 21 pages
+```
+Without the option, the days are [12, 0, 9], [0, 21] and [0, 17, 0, 4, 0].
+
 ## The calls
 | Call | What it returns |
 |-|-|
-| `split(items, count, weight_of, required = [], banned = [], rooms = [])` | `count` pieces, with the lowest possible highest load. Each has its `items`, its `weight`, its `room`, and the index of its first item as `start`. |
+| `split(items, count, weight_of, required = [], banned = [], rooms = [], weightless_with_previous = false)` | `count` pieces, with the lowest possible highest load. Each has its `items`, its `weight`, its `room`, and the index of its first item as `start`. |
 | `fewest_pieces(items, limit, weight_of, required = [], banned = [], rooms = [])` | How few pieces will do, if none may weigh more than `limit` times its room. Pass that to `split`, with the same rooms, to get them. |
 
 - **Weights** are Ints from 0 up, and their total has to fit in an Int.
@@ -73,6 +95,9 @@ fn main() {
   unequal rooms, more pieces than the fewest may not keep the limit.
 - **Most even** means the least sum of weight squared divided by room, among the cuttings with the
   lowest possible highest load. Nothing is rounded.
+- **With `weightless_with_previous`,** items that weigh exactly 0 and would open a piece close the
+  piece before instead. Those at the very start of the list stay in the first piece. It never
+  empties a piece, undoes a required cut or makes a banned one, so there it moves as many as it can.
 - **A piece borrows its items** from your list. To keep them longer, write `copy piece.items`.
 
 Both calls fail with a `balanced.Problem`, which prints as a sentence:
@@ -92,7 +117,8 @@ Both calls fail with a `balanced.Problem`, which prints as a sentence:
 ## Time and memory
 With no rooms, or equal ones, `fewest_pieces` takes linear time. `split` makes some dozens of linear
 passes, however many pieces you ask for. In test/large.stet, it takes from 0.05 to 0.8 seconds on a
-million items. Both use linear memory.
+million items. Both use linear memory. `weightless_with_previous` adds two linear passes, with or
+without rooms, however many items are weightless.
 
 With unequal rooms, they grow like this at worst:
 
@@ -117,6 +143,11 @@ With unequal rooms, they grow like this at worst:
 - Of the cuttings that are as low, none has a lower sum of weight squared divided by room.
 - With no rooms, or equal ones, no cut could be moved to lighten the heavier of the two pieces
   beside it.
+- With `weightless_with_previous`, no cut could be moved later past weightless items, unless it's
+  required, the new place is banned, or the next piece would be left empty. All the other rules here
+  hold with the option on or off.
+- Turning the option on changes no piece's weight or room. With no weightless items, it gives the
+  very same pieces.
 - The number from `fewest_pieces` is enough for the limit, and no smaller one is. Passing it to
   `split` gives pieces that keep the limit.
 - A call is refused exactly when its input is invalid or its demands can't be met, and what the
@@ -128,10 +159,11 @@ With unequal rooms, they grow like this at worst:
   gives an item the same weight. proved.stet does that by passing one that nothing is known about.
   They don't cover one that keeps state or reads a file, or one that panics or never returns.
 - **Item types.** They're checked for lists of Int and of Text, and for the demo's records with its
-  own weight function. That the two calls agree is checked for Int. The package only weighs your
-  items and slices your list, but to have a rule proved for your own type, claim it on your function
-  that calls the package, as test/user.sh does. To claim that the pieces are the lightest or the
-  most even, copy the definitions that you need from terms.stet, which you can't import.
+  own weight function. The rules that compare two calls, such as with the option on and off, are
+  checked for Int. The package only weighs your items and slices your list, but to have a rule
+  proved for your own type, claim it on your function that calls the package, as test/user.sh does.
+  To claim that the pieces are the lightest or the most even, copy the definitions that you need
+  from terms.stet, which you can't import.
 - **Ruling out panics in your program.** `claim never panics` and `claim terminates` can be proved
   of a function that calls the package. A `must not panic` line in your program is accepted for
   `fewest_pieces`, but rejected for `split`. There, write `must only panic explicitly`, and put
@@ -143,10 +175,13 @@ With unequal rooms, they grow like this at worst:
   the right pieces for the weights that it gave.
 - That equal rooms give the very same cutting as no rooms, when several cuttings tie.
 - Which problem is reported when there are several, such as that a stretch that's too heavy comes
-  before one that never fits.
+  before one that never fits, and that it's the same one with the option on.
+- That with the option off, a weightless item beside a cut opens the next piece, as it always has.
+  Only the example above is tested.
 - The wording of the messages.
-- The speed, which test/large.stet and test/weeks.stet print. The only limit is a loose one, of 20
-  seconds for a call with rooms.
+- The speed, which test/large.stet, test/weeks.stet and test/weightless.stet print. The only limits
+  are loose ones: 20 seconds for a call in test/weeks.stet, and with the option on, 5 seconds more
+  than three times as long as with it off.
 
 The tests also compare `split` with every cutting of up to 9 items, and with a textbook table for up
 to 200, both with small weights and with totals near the largest Int. With rooms, the table goes up
