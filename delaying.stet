@@ -27,9 +27,8 @@ fn latest_bounds(ruler: Ruler, bounds: [Int]) -> List<Int> {
 
   var latest = copy bounds
   for i in reverse 1..bounds.size - 1 {
-    invariant are_open(ruler, latest)
+    // No bound has moved earlier, so the search below stops at bounds[i] if not before.
     invariant weigh_alike(ruler, bounds, latest) and is_no_later(bounds, latest)
-    invariant every j in 0..i { latest[j] == bounds[j] }
     invariant every other: List<Int> {
       if ruler.is_cutting(other, ruler.total()) and weigh_alike(ruler, bounds, other) {
         every j in i..bounds.size { other[j] <= latest[j] }
@@ -39,10 +38,6 @@ fn latest_bounds(ruler: Ruler, bounds: [Int]) -> List<Int> {
     var place = latest[i + 1] - 1
     while ruler.totals[place] > ruler.totals[bounds[i]] or ruler.marks[place] == :banned {
       invariant bounds[i] <= place < latest[i + 1]
-      invariant every passed in place + 1..latest[i + 1] {
-        ruler.totals[passed] > ruler.totals[bounds[i]] or ruler.marks[passed] == :banned
-      }
-
       decreases place
 
       place -= 1

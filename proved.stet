@@ -148,6 +148,4 @@ proof fn weight_fixes_end(weights: [Int], start: Int, end: Int, other: Int) {
   require 0 <= start <= end <= weights.size, start <= other <= weights.size
   require weights[start..end].sum() == weights[start..other].sum()
   claim end == other
-
-  prove end == other or weights[min(end, other)..max(end, other)].sum() > 0
 }

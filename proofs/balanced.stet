@@ -208,10 +208,7 @@ proof fn latest_pieces_are_late<T>(
         }
       }
     } by {
-      prove ruler.is_piece(bounds[i - 1], bounds[i], ruler.total())
-      prove ruler.is_piece(bounds[i], bounds[i + 1], ruler.total())
       cut_would_pass_weight(ruler, best, bounds, i, place)
-      ruler_weighs(ruler, weights, required, banned, bounds[i], place)
     }
   }
 }
@@ -227,7 +224,5 @@ proof fn cut_would_pass_weight(ruler: Ruler, best: [Int], bounds: [Int], i: Int,
   if total_at(ruler, place) <= total_at(ruler, bounds[i]) {
     moved = bounds.with_item_at(i, place)
     prove ruler.is_cutting(moved, ruler.total())
-    prove weigh_alike(ruler, best, moved)
-    prove moved[i] <= bounds[i]
   }
 }

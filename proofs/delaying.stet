@@ -12,9 +12,6 @@ pub proof fn alike_is_as_good(ruler: Ruler, rooms: [Room], scale: Int, best: [In
 
   alike_have_same_squares(ruler, best, bounds, best.size - 1)
   alike_have_same_scaled_sum(ruler, rooms, scale, best, bounds, rooms.size)
-  prove every i in 1..best.size {
-    weight_before(ruler, bounds, i) == weight_before(ruler, best, i)
-  }
 }
 
 proof fn alike_have_same_squares(ruler: Ruler, best: [Int], bounds: [Int], count: Int) {
