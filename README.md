@@ -161,7 +161,7 @@ With unequal rooms, they grow like this at worst:
 - **Item types.** They're checked for lists of Int and of Text, and for the demo's records with its
   own weight function. The rules that compare two calls, such as with the option on and off, are
   checked for Int. The package only weighs your items and slices your list, but to have a rule
-  proved for your own type, claim it on your function that calls the package, as test/user.sh does.
+  proved for your own type, claim it on your function that calls the package, as slow/user.sh does.
   To claim that the pieces are the lightest or the most even, copy the definitions that you need
   from terms.stet, which you can't import.
 - **Ruling out panics in your program.** `claim never panics` and `claim terminates` can be proved
@@ -186,3 +186,6 @@ With unequal rooms, they grow like this at worst:
 The tests also compare `split` with every cutting of up to 9 items, and with a textbook table for up
 to 200, both with small weights and with totals near the largest Int. With rooms, the table goes up
 to 40 items, and the rooms too are both small and near the largest Int.
+
+slow/user.sh tries the package from a user's program. `stet test --scripts` doesn't run it, since
+its proofs take about two minutes, so run it from this folder after you change a claim.
