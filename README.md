@@ -136,31 +136,35 @@ With unequal rooms, they grow like this at worst:
   `fewest_pieces` 17 seconds for 100,000 items.
 
 ## What's proved
+An *allowed* cutting makes every required cut and no banned one, and has no empty piece. The rules
+for `split` hold with `weightless_with_previous` on or off.
+
 - `split` gives as many pieces as you asked for. None is empty, they follow one another through
   your whole list, and each has the right weight and room.
 - Every required cut is made, and no banned one is.
 - No allowed cutting into that many pieces has a lower highest load.
-- Of the cuttings that are as low, none has a lower sum of weight squared divided by room.
-- With no rooms, or equal ones, no cut could be moved to lighten the heavier of the two pieces
-  beside it.
+- Of the allowed cuttings with that same highest load, none is more even, which means a lower sum of
+  weight squared divided by room.
+- With no rooms, or equal ones, moving one cut can't lighten the heavier of the two pieces beside
+  it, unless the cut is required or its new place is banned.
 - With `weightless_with_previous`, no cut could be moved later past weightless items, unless it's
-  required, the new place is banned, or the next piece would be left empty. All the other rules here
-  hold with the option on or off.
-- Turning the option on changes no piece's weight or room. With no weightless items, it gives the
-  very same pieces.
+  required, the new place is banned, or the next piece would be left empty.
+- Turning that option on changes no piece's weight or room. With no weightless items, it gives the
+  very same pieces as with it off.
 - The number from `fewest_pieces` is enough for the limit, and no smaller one is. Passing it to
-  `split` gives pieces that keep the limit.
+  `split`, with the same places and rooms, gives pieces that keep the limit.
 - A call is refused exactly when its input is invalid or its demands can't be met, and what the
-  `Problem` says about your input is true. A stretch is named whole.
+  `Problem` says about your input is true. If it names a stretch that can't be cut apart, it names
+  all of it.
 - Every call ends, and no index, sum or division in the package can panic.
 
 ### Where the proofs stop
 - **Weight functions.** The proofs cover any weight function that has no effects, and so always
-  gives an item the same weight. proved.stet does that by passing one that nothing is known about.
-  They don't cover one that keeps state or reads a file, or one that panics or never returns.
-- **Item types.** They're checked for lists of Int and of Text, and for the demo's records with its
-  own weight function. The rules that compare two calls, such as with the option on and off, are
-  checked for Int. The package only weighs your items and slices your list, but to have a rule
+  gives an item the same weight. They don't cover one that keeps state or reads a file, or one that
+  panics or never returns.
+- **Item types.** The rules are proved for lists of Int and of Text, and for the demo's records with
+  its own weight function. Those that compare two calls, such as with the option on and off, are
+  proved only for Int. The package only weighs your items and slices your list, but to have a rule
   proved for your own type, claim it on your function that calls the package, as slow/user.sh does.
   To claim that the pieces are the lightest or the most even, copy the definitions that you need
   from terms.stet, which you can't import.
@@ -169,6 +173,7 @@ With unequal rooms, they grow like this at worst:
   `fewest_pieces`, but rejected for `split`. There, write `must only panic explicitly`, and put
   `claim never panics` on the function that calls it.
 - **Time and memory.** Nothing is proved of how long a call takes, or that memory doesn't run out.
+  With unequal rooms and tens of thousands of pieces, `split` can take minutes, or many gigabytes.
 
 ## What's only tested
 - That a weight function is called once for each item, in order, and that one which keeps state gets
