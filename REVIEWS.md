@@ -46,3 +46,66 @@ I found no wrong answer and no panic, and one bug in time and memory.
   a weight function that prints, and keeping a piece's items by `copy`.
 - Proving "lightest" and "most even" for a user's own record, by copying from terms.stet as
   README.md says. It works.
+
+## 2027-01-07, a second review, at a924b9f
+I found no wrong answer and no panic, and two bugs in time. Both are in `split` with unequal rooms,
+and both are inside README.md's worst case. Unlike the bug above, they have about ten items a piece
+and need under 50 MB.
+
+### Bug: with rooms listed largest first, `split` takes time that grows with the cube of the count
+- **Input.** Equal jobs over workers who are listed fastest first:
+  `split(List.filled(n, 1), count, w => w, rooms: List.filled_by(count, i => 100_000 - i))`.
+- **Right answer.** The same pieces, in a second or two. Reversing the rooms gives the mirror image
+  of this problem, with the same highest load and evenness, and takes that long. README.md says
+  that `split` "usually tries some dozens of loads", and doesn't warn that the rooms' order matters.
+- **What it did.** Each doubling took about seven times as long.
+
+  | Items | Pieces | Largest room first | Smallest room first |
+  |-|-|-|-|
+  | 10,500 | 1,000 | 0.9 s | 0.07 s |
+  | 21,000 | 2,000 | 6.1 s | 0.2 s |
+  | 42,000 | 4,000 | 41 s | 0.7 s |
+  | 63,000 | 6,000 | 160 s | 1.7 s |
+
+  The rooms needn't be evenly spaced: 4,000 random ones from 90,000 to 100,000, sorted, took 40 s
+  against 0.8 s. It takes tied weights, though. With weights from 1 to 3 that was 8 s, and from 1 to
+  30, 1 s. Shuffled rooms were as fast as rising ones.
+
+### Bug: with unequal rooms, `split` takes minutes even when every cut is required
+- **Input.** `split(weights, n / 10, w => w, required, rooms: [30, 30, 30, 30, 30, 90, 90])`, where
+  `weights` is `List.filled_by(n, i => 1 + i % 29)` and `required` is
+  `List.filled_by(n / 10, i => i * 10)`.
+- **Right answer.** Ten items in each piece, at once, since the caller has named every cut. Without
+  rooms, a million items take 0.2 s.
+- **What it did.** It took 2.7 s for 100,000 items, 28 s for 300,000, and 229 s for a million.
+- **Related.** The first review's question about nearly full pieces may be the same thing. And its
+  bug isn't limited to one item a piece: banning all the other places, in place of requiring these,
+  takes 9 s and 2.6 GB for 100,000 items, against 5 ms without rooms.
+
+### For the owner to decide
+- **May a day with a small room hold only yesterday's questions?** With `weightless_with_previous`
+  and rooms 30, 5, 30, the items 12, 0, 9, 0, 21, 0, 7, 0 need 3 pieces under a limit of 1, though
+  without their zeros they never fit. And 12, 0, 9, 0, 21, 0, 17, 0 in 3 pieces give [12, 0, 9], [0],
+  [21, 0, 17, 0]. The rules require this, since the option changes no weight and empties no piece.
+  But it's what the ticket complained of, and here there are more chapters than days.
+- **Should README.md count all of `split`'s memory with unequal rooms?** It gives only the table's
+  8 bytes × items × pieces, which is 32 MB for a million items in 4 pieces. With the weights above,
+  a last one of 1,000,000,000 and rooms 1, 2, my program took 279 MB, against 68 MB without rooms.
+- **Is `fewest_pieces` fast enough for a calendar that doesn't repeat?** README.md's items × rooms
+  holds, but its advice to give a pattern just once can't help there. A million items take 0.15 s
+  with 7 random rooms, 5 s with 365, and 50 s with 3,650.
+
+### What I tried
+- 3,000 random lists of 40 to 140 items, in an optimized build, against a separate exact table.
+  Each went through `split` with the option off and on, and `fewest_pieces` with three limits,
+  including which stretch a refusal names. They had up to 50 rooms, rooms and totals near the largest
+  Int, long banned runs, and repeated and unsorted places. All agreed.
+- That existing callers keep their answers. 12,000 calls on up to 300 items gave the very same pieces
+  and messages as b1c773f, from before the option, and with no rooms as 1e259fd, from before rooms.
+  A million items take as long as they did before the option.
+- Lists of 10,000 items and up with rooms: required and banned places, rising and falling rooms,
+  thousands of different rooms, all weights tied or 0, and a refusal at the very end.
+- From a user's program: items that are borrowed words, bytes, optionals, empty records, lists or
+  other pieces; a temporary list and a slice of one; a weight function that calls the package; one
+  list as items, places and rooms; the extreme counts' messages; and eight calls through `tasks.map`.
+- slow/user.sh, a user's `stet prove deps`, and `stet release` of the package. All pass.
