@@ -1,10 +1,7 @@
 # Notes
 
 ## Open questions about the spec
-- **What if weightless items can't all go to the piece before?** Moving them could empty a piece,
-  undo a required cut or make a banned one. Rules 1 and 2 win, and as many go as can, though that
-  parts a row of them. So 5, 0, 0, 5 with place 3 banned gives [5, 0], [0, 5]. The alternative is to
-  leave the whole row where it was.
+None.
 
 ## Rules that must always hold
 A piece's load is its weight divided by its room. With no rooms, every room is 1.

@@ -79,6 +79,11 @@ fn main() {
 ```
 Without the option, the days are [12, 0, 9], [0, 21] and [0, 17, 0, 4, 0].
 
+- When a row of weightless items can't all go back to the piece before, as many go as can, even if
+  that parts the row. So 5, 0, 0, 5 in 2 pieces, with place 3 banned, gives [5, 0] and [0, 5].
+- A piece with a small room may still hold only weightless items. To prevent that, ban the place
+  before each weightless item.
+
 ## The calls
 | Call | What it returns |
 |-|-|

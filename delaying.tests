@@ -86,6 +86,15 @@ test "required and banned cuts outrank the option" {
   expect cut([5, 0, 0, 5], 2, banned: [3]) == [[5, 0], [0, 5]]
 }
 
+test "a small room may hold only weightless items, unless the places before them are banned" {
+  (pages, rooms) = ([12, 0, 9, 0, 21, 0, 17, 0], [30, 5, 30])
+  free = split(pages, 3, n => n, rooms: rooms, weightless_with_previous: true)
+  expect free.map(piece => copy piece.items) == [[12, 0, 9], [0], [21, 0, 17, 0]]
+
+  held = split(pages, 3, n => n, [], [1, 3, 5, 7], rooms, weightless_with_previous: true)
+  expect held.map(piece => copy piece.items) == [[12, 0], [9, 0], [21, 0, 17, 0]]
+}
+
 test "with the option on, each item is still weighed once, in order" {
   var weighed = List<Int>()
   pieces = split([1, 2, 3, 4], 2, item => {
