@@ -19,10 +19,14 @@ A piece's load is its weight divided by its room. With no rooms, every room is 1
 7. Turning `weightless_with_previous` on changes no piece's weight or room, and no refusal.
 8. With it off, or with no weightless items, I get the very same pieces as before there was such an
    option.
+9. Making a call faster never changes its pieces, its count or its refusal, even where cuttings tie.
+10. If my count and places leave only one cutting, time and memory grow about in step with my list,
+    whatever the rooms.
 
 ## Other rules
-- If several cuttings are equally low and equally even, the same input always gets the same one,
-  but which one isn't promised. So weightless items aren't shared out evenly.
+- If several cuttings are equally low and equally even, the same input always gets the same one.
+  With unequal rooms and the option off, it's the one whose cuts are all earliest. So weightless
+  items aren't shared out evenly.
 - With `weightless_with_previous`, a required cut may come to lie between two other pieces, if that
   lets more items go back. So 5, 0, 0, 5 in 3 pieces with place 2 required gives [5, 0], [0], [5],
   and never [5], [0], [0, 5].

@@ -111,6 +111,27 @@ test "with rooms, no cutting is better than the one that's found" (
   }
 }
 
+test "with unequal rooms, a tie goes to the cutting whose cuts are all earliest" (
+  entries: Entries,
+  small: SmallRooms,
+) {
+  (plain, rooms) = (Case.of(entries), small.map(room => Int(room)))
+  level = Case { ..plain, weights: plain.weights.map(_ => 1) }
+  given = each(plain, plain.mostly_weightless(), level)
+  cuttings = given.allowed_bounds()
+  for rival in cuttings {
+    count = rival.size - 1
+    if (every i in 0..count { room_at(rooms, i) == room_at(rooms, 0) }) { continue }
+
+    pieces = balanced.split(given.weights, count, n => n, given.required, given.banned, rooms)
+    (found, other) = (pieces.map(piece => piece.weight), given.weights_between(rival))
+    if highest_load(found, rooms).compare(highest_load(other, rooms)) == 0
+        and sum_over_rooms(found, rooms).compare(sum_over_rooms(other, rooms)) == 0 {
+      expect every i, piece in pieces { piece.start <= rival[i] }
+    }
+  }
+}
+
 fn expect_table_agrees(given: Case, count: Int, rooms: [Int]) {
   best = given.best_in_rooms(count, rooms)
   found = sums(cut(given.weights, count, rooms, given.required, given.banned)) catch _ {
