@@ -1,0 +1,37 @@
+// Splits long lists whose cuts have few places to go, and checks each answer, time and memory.
+import balanced { Piece }
+import ./budget { Call }
+
+const week: List<Int> = [30, 30, 30, 30, 30, 90, 90]
+
+fn saw(size: Size) -> List<Int> { List.filled_by(size, i => 1 + i % 29) }
+
+fn expect_tens(pieces: [Piece<Int>]) {
+  if pieces.any(piece => piece.items.size != 10) { panic("a piece doesn't have ten items") }
+  if pieces[..3].map(piece => piece.weight) != [55, 155, 226] { panic("the weights are wrong") }
+}
+
+fn every_cut_required() {
+  required = List.filled_by(100_000, i => i * 10)
+  call = Call { weights: saw(1_000_000), count: 100_000, rooms: week, required }
+  expect_tens(call.split("every cut required"))
+}
+
+fn all_but_tenths_banned() {
+  banned = List.filled_by(100_000, i => i).filter(place => place % 10 != 0)
+  call = Call { weights: saw(100_000), count: 10_000, rooms: week, banned }
+  expect_tens(call.split("all but every tenth place banned"))
+}
+
+fn each_item_alone() {
+  call = Call { weights: saw(100_000), count: 100_000, rooms: week }
+  if call.split("each item alone").any(piece => piece.items.size != 1) {
+    panic("an item isn't alone")
+  }
+}
+
+fn main() {
+  all_but_tenths_banned()
+  every_cut_required()
+  each_item_alone()
+}
