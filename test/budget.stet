@@ -2,13 +2,7 @@
 import balanced
 import unix
 
-pub data Call {
-  weights: List<Int>,
-  count: Int,
-  rooms: List<Int>,
-  required: List<Int> = [],
-  banned: List<Int> = [],
-}
+pub data Call { weights: [Int], count: Int, rooms: [Int], required: [Int] = [], banned: [Int] = [] }
 
 // Splits with `weightless_with_previous` on and then off, and panics if either call is over the
 // budget. Returns the pieces with it off.

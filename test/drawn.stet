@@ -1,0 +1,63 @@
+// Draws long lists of each kind that should be easy with unequal rooms, and checks that splitting
+// them stays within the budget. An argument gives another seed.
+import random { Rng }
+import ./budget { Call }
+
+type Weights = saw | uniform | equal | spiky | half_zero | rising
+type Places = free | some_required | some_banned | both
+
+const heaviest = 100
+
+fn draw_weights(edit rng: Rng, shape: Weights, size: Size) -> List<Int> {
+  top = 10 + rng.below(heaviest - 10)
+  List.filled_by(size, i => match shape {
+    :saw => 1 + i % top
+    :uniform => 1 + rng.below(top)
+    :equal => top
+    :spiky => if rng.below(50) == 0 { top } else { rng.below(top / 2) }
+    :half_zero => i % 2 * rng.below(top)
+    :rising => i * top / size
+  })
+}
+
+// Returns the required places and the banned ones.
+fn draw_places(edit rng: Rng, size: Size) -> (List<Int>, List<Int>) {
+  kind = Places.all[rng.below(Places.all.size)]
+  var required = List<Int>(), banned = List<Int>()
+  for place in 1..size {
+    roll = rng.below(20)
+    if roll == 0 and kind is :some_required | :both { required.push(place) }
+    if roll > 16 and kind is :some_banned | :both { banned.push(place) }
+  }
+
+  (required, banned)
+}
+
+// A week's rooms, from too small for the heaviest items to large enough for a few.
+fn draw_week(edit rng: Rng) -> List<Int> {
+  List.filled_by(7, day => if day < 5 { 30 + rng.below(100) } else { 150 + rng.below(150) })
+}
+
+// A room for each piece. They share so few factors that exact sums over them are very wide.
+fn draw_vast_rooms(edit rng: Rng, count: Size) -> List<Int> {
+  List.filled_by(count, _ => 1 + rng.below(Int.max_value()))
+}
+
+// With as few pieces as the places allow, or as many, there's only one cutting.
+fn only_one_cutting(edit rng: Rng, shape: Weights) {
+  size = 200_000
+  weights = draw_weights(edit rng, shape, size)
+  (required, banned) = draw_places(edit rng, size)
+  for count in [required.size + 1, size - banned.size] {
+    for rooms in [draw_week(edit rng), draw_vast_rooms(edit rng, count)] {
+      call = Call { weights, count, rooms, required, banned }
+      _ = call.split("only one cutting, {shape.name}, {count} pieces, {rooms.size} rooms")
+    }
+  }
+}
+
+fn main() {
+  seed = if Env.args() is [given] { given.to_int() else panic("not a number") } else { 1 }
+  var rng = random.new(seed)
+  for shape in Weights.all { only_one_cutting(edit rng, shape) }
+}
