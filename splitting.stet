@@ -66,6 +66,17 @@ pub fn any_cutting(ruler: Ruler, count: Int) -> List<Int> fails Problem {
   splice(ruler, ruler.total(), pack(ruler, ruler.total()), finest, count)
 }
 
+// Whether the cutting makes just the cuts that are required, or all that are allowed. Then no other
+// has as many pieces.
+pub fn is_only_cutting(ruler: Ruler, bounds: [Int]) -> Bool {
+  proved require ruler.is_cutting(bounds, ruler.total())
+  claim if result { is_unrivaled(ruler, bounds) }
+
+  bounds.all(bound => ruler.marks[bound] == :required) or every i in 1..bounds.size {
+    every place in bounds[i - 1] + 1..bounds[i] { ruler.marks[place] == :banned }
+  }
+}
+
 pub fn spans_of(ruler: Ruler, bounds: [Int]) -> List<Span> {
   proved require ruler.is_cutting(bounds, ruler.total())
   claim result.all(span => span.end < ruler.totals.size)
@@ -110,6 +121,12 @@ fn fits(ruler: Ruler, count: Int, limit: Int) -> Bool {
 
 spec fn can_fit(ruler: Ruler, count: Int, limit: Int) -> Bool {
   any bounds: List<Int> { ruler.is_cutting(bounds, limit) and bounds.size - 1 <= count }
+}
+
+pub spec fn is_unrivaled(ruler: Ruler, bounds: [Int]) -> Bool {
+  every other: List<Int> {
+    if ruler.is_cutting(other, ruler.total()) and other.size == bounds.size { other == bounds }
+  }
 }
 
 // A cutting into as many pieces is no more even, unless it has a piece that's heavier than them

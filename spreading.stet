@@ -7,7 +7,7 @@ import ./rates { are_rates, divides, divides_product, is_rate, quotient_is_rate,
 import ./rooms { Load, Room, Rooms }
 import ./ruler { Ruler }
 import ./sharing { cost_to, share_out }
-import ./splitting { any_cutting, best_cutting, is_count_out_of_reach, is_evenest }
+import ./splitting { any_cutting, best_cutting, is_count_out_of_reach, is_evenest, is_only_cutting }
 import ./terms { is_at_most, room_of, room_product, scaled_square }
 import ./track { Track }
 
@@ -43,7 +43,9 @@ pub fn spread(ruler: Ruler, rooms: Rooms, count: Int) -> List<Int> fails Problem
   }
 
   // This refuses the same counts as equal rooms do.
-  _ = any_cutting(ruler, count)
+  rough = any_cutting(ruler, count)
+  if is_only_cutting(ruler, rough) { return rough }
+
   own_rooms = List.filled_by(count, i => rooms.of(i))
   prove own_rooms == given
   best_in_rooms(Track.new(ruler), own_rooms)
