@@ -30,8 +30,17 @@ fn each_item_alone() {
   }
 }
 
+fn few_places_open() {
+  banned = List.filled_by(1_000_000, i => i).filter(place => place % 1000 != 0)
+  call = Call { weights: saw(1_000_000), count: 900, rooms: week, banned }
+  if call.split("few places open").any(piece => piece.start % 1000 != 0) {
+    panic("a banned cut is made")
+  }
+}
+
 fn main() {
   all_but_tenths_banned()
   every_cut_required()
   each_item_alone()
+  few_places_open()
 }
