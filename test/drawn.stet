@@ -56,8 +56,20 @@ fn only_one_cutting(edit rng: Rng, shape: Weights) {
   }
 }
 
+// However long the list is, and whatever the count, a cut has only a few hundred places to go.
+fn few_places_open(edit rng: Rng, shape: Weights) {
+  size = 500_000
+  weights = draw_weights(edit rng, shape, size)
+  banned = List.filled_by(size - 1, i => i + 1).filter(_ => rng.below(1000) != 0)
+  (count, rooms) = (1 + rng.below(size - banned.size), draw_week(edit rng))
+  _ = Call { weights, count, rooms, banned }.split("few places open, {shape.name}, {count} pieces")
+}
+
 fn main() {
   seed = if Env.args() is [given] { given.to_int() else panic("not a number") } else { 1 }
   var rng = random.new(seed)
-  for shape in Weights.all { only_one_cutting(edit rng, shape) }
+  for shape in Weights.all {
+    only_one_cutting(edit rng, shape)
+    few_places_open(edit rng, shape)
+  }
 }
