@@ -37,6 +37,14 @@ pub fn Ruler.weight(self, start: Int, end: Int) -> Int {
   @totals[end] - @totals[start]
 }
 
+// Returns a ruler that has only these places, so the items between two of them count as one.
+pub fn Ruler.only_at(self, places: [Int]) -> Ruler {
+  proved require @is_cutting(places, @total())
+  claim result.is_taken_from(self, places)
+
+  Ruler { totals: places.map(place => @totals[place]), marks: places.map(place => @marks[place]) }
+}
+
 fn running_totals(weights: [Int]) -> List<Int> fails Problem {
   claim if succeeds { result.size == weights.size + 1 }
   claim succeeds == are_valid_weights(weights)
@@ -114,6 +122,14 @@ pub spec fn Ruler.is_stretch(self, start: Int, end: Int, weight: Int) -> Bool {
     and @marks[start] != :banned
     and @marks[end] != :banned
     and weight == @totals[end] - @totals[start]
+}
+
+pub spec fn Ruler.is_taken_from(self, whole: Ruler, places: [Int]) -> Bool {
+  @totals.size == places.size and every i, place in places {
+    0 <= place < whole.totals.size
+      and @totals[i] == whole.totals[place]
+      and @marks[i] == whole.marks[place]
+  }
 }
 
 pub spec fn Ruler.describes(self, weights: [Int], required: [Int], banned: [Int]) -> Bool {

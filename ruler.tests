@@ -14,6 +14,12 @@ test "a demand at either end of the list has no effect" {
   expect Ruler.new([], [0], [0]).marks == [:required]
 }
 
+test "the items between the places that are kept count as one" {
+  ruler = Ruler.new([3, 0, 4, 1, 2], [1], [2, 3]).only_at([0, 1, 4, 5])
+  expect ruler.totals == [0, 3, 8, 10]
+  expect ruler.marks == [:required, :required, :free, :required]
+}
+
 test "invalid input is refused, and the item or place is named" {
   expect Ruler.new([1, -2], [], []) fails :negative_weight(1, -2)
   expect Ruler.new([Int.max_value(), 0, 1], [], []) fails :total_too_large(2)

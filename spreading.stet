@@ -2,6 +2,7 @@
 import big { Integer }
 import ./costs { squared, squares_to, weight_before }
 import ./lowering { cutting_keeps_higher, keeps, limits_agree, lowest_load }
+import ./packing { cut_everywhere }
 import ./problem { Problem }
 import ./rates { are_rates, divides, divides_product, is_rate, quotient_is_rate, rates_of }
 import ./rooms { Load, Room, Rooms }
@@ -48,7 +49,11 @@ pub fn spread(ruler: Ruler, rooms: Rooms, count: Int) -> List<Int> fails Problem
 
   own_rooms = List.filled_by(count, i => rooms.of(i))
   prove own_rooms == given
-  best_in_rooms(Track.new(ruler), own_rooms)
+
+  // The search and the table only see the places that may be cut, so the others cost them nothing.
+  places = cut_everywhere(ruler)
+  merged = ruler.only_at(places)
+  best_in_rooms(Track.new(merged), own_rooms).map(bound => places[bound])
 }
 
 // There's one room for each piece.
