@@ -11,6 +11,11 @@ fn expect_tens(pieces: [Piece<Int>]) {
   if pieces[..3].map(piece => piece.weight) != [55, 155, 226] { panic("the weights are wrong") }
 }
 
+fn expect_highest_load(pieces: [Piece<Int>], limit: Int, per: Int) {
+  excess = pieces.map(piece => piece.weight * per - limit * piece.room).max()
+  if excess != 0 { panic("the highest load isn't {limit}/{per}") }
+}
+
 fn every_cut_required() {
   required = List.filled_by(100_000, i => i * 10)
   call = Call { weights: saw(1_000_000), count: 100_000, rooms: week, required }
@@ -38,9 +43,17 @@ fn few_places_open() {
   }
 }
 
+fn fewest_then_split() {
+  weights = saw(300_000)
+  count = balanced.fewest_pieces(weights, 1, n => n, rooms: week)
+  if count != 108_619 { panic("the fewest pieces are wrong") }
+  expect_highest_load(Call { weights, count, rooms: week }.split("the fewest pieces"), 1, 1)
+}
+
 fn main() {
   all_but_tenths_banned()
   every_cut_required()
   each_item_alone()
   few_places_open()
+  fewest_then_split()
 }
