@@ -1,5 +1,6 @@
 // Draws long lists of each kind that should be easy with unequal rooms, and checks that splitting
 // them stays within the budget. An argument gives another seed.
+import balanced
 import random { Rng }
 import ./budget { Call }
 
@@ -65,11 +66,31 @@ fn few_places_open(edit rng: Rng, shape: Weights) {
   _ = Call { weights, count, rooms, banned }.split("few places open, {shape.name}, {count} pieces")
 }
 
+// The fewest pieces for a limit are nearly full. Under the lowest limit that will do, heavy items
+// may fit only the larger rooms.
+fn fewest_pieces(edit rng: Rng, shape: Weights) {
+  size = 200_000
+  (weights, rooms) = (draw_weights(edit rng, shape, size), draw_week(edit rng))
+  (required, banned) = draw_places(edit rng, size)
+  for limit in 1..=weights.sum() {
+    count = balanced.fewest_pieces(weights, limit, n => n, required, banned, rooms) catch _ {
+      continue
+    }
+
+    call = Call { weights, count, rooms, required, banned }
+    _ = call.split("the fewest pieces, {shape.name}, {count} pieces")
+    return
+  }
+
+  panic("no limit would do")
+}
+
 fn main() {
   seed = if Env.args() is [given] { given.to_int() else panic("not a number") } else { 1 }
   var rng = random.new(seed)
   for shape in Weights.all {
     only_one_cutting(edit rng, shape)
     few_places_open(edit rng, shape)
+    fewest_pieces(edit rng, shape)
   }
 }
