@@ -2,17 +2,57 @@
 import ./ruler { Ruler }
 import ./track { Track, is_joinable }
 
+type Outcome = settled | unsettled | impossible
+
 // Returns the cutting into limits.size pieces whose bounds are all as late as they can be, or none
 // if no cutting keeps the limits. No cutting that does may have a bound past its ceiling.
+//
+// Moving a piece's bounds back can spoil the pieces on both sides. Full pieces pass that on toward
+// the end of the list, and crowded ones toward the start. Following every such chain at once would
+// redo the same pieces for each of them, so the sweeps go each way in turn, and only gradually
+// follow longer chains against their own direction.
 pub fn latest_cutting(track: Track, limits: [Int], ceilings: [Int]) -> List<Int>? {
-  proved require are_ceilings(track.ruler, limits, ceilings)
+  proved require track.ruler.has_no_bans() and are_ceilings(track.ruler, limits, ceilings)
   claim if result is some(bounds) {
     fits(track.ruler, limits, bounds) and are_ceilings(track.ruler, limits, bounds)
   } else {
     every other: List<Int> { not fits(track.ruler, limits, other) }
   }
 
-  var bounds = copy ceilings, done = 0
+  var bounds = copy ceilings, is_forward = true, depth = 1
+  loop {
+    invariant are_ceilings(track.ruler, limits, bounds) and depth >= 1
+    decreases max(limits.size - depth, 0)
+
+    match sweep(track, limits, edit bounds, is_forward, depth) {
+      :settled => return bounds
+      :impossible => return none
+      :unsettled => {
+        is_forward = not is_forward
+        depth *= 2
+      }
+    }
+  }
+}
+
+// Mends the pieces one after another. If that spoils one that was done, it goes back to that, but
+// never more than `depth` pieces behind the furthest that it has been.
+fn sweep(
+  track: Track,
+  limits: [Int],
+  edit bounds: List<Int>,
+  is_forward: Bool,
+  depth: Int,
+) -> Outcome {
+  proved require track.ruler.has_no_bans() and are_ceilings(track.ruler, limits, bounds)
+  claim are_ceilings(track.ruler, limits, bounds)
+  claim match result {
+    :settled => fits(track.ruler, limits, bounds)
+    :unsettled => depth < limits.size
+    :impossible => every other: List<Int> { not fits(track.ruler, limits, other) }
+  }
+
+  var done = 0, furthest = 0, is_settled = true
 
   // The moves never run out. They're counted so that `stet add` can see that the loop ends.
   var moves_left = i128(bounds.size) * track.ruler.end()
@@ -20,32 +60,63 @@ pub fn latest_cutting(track: Track, limits: [Int], ceilings: [Int]) -> List<Int>
   while done < limits.size {
     // A bound only moves back when no cutting could have it where it is.
     invariant are_ceilings(track.ruler, limits, bounds)
-    invariant 0 <= done <= limits.size
-    invariant every i in 1..done + 1 {
-      track.ruler.is_piece(bounds[i - 1], bounds[i], limits[i - 1])
+    invariant 0 <= done <= furthest <= limits.size and (is_settled or depth < limits.size)
+    invariant if is_settled {
+      every j in 0..limits.size {
+        if (if is_forward { j < done } else { j >= limits.size - done }) {
+          track.ruler.is_piece(bounds[j], bounds[j + 1], limits[j])
+        }
+      }
     }
 
     invariant bounds.sum() <= moves_left
     decreases (moves_left, limits.size - done)
 
     if moves_left < 0 { never }
-    proof piece_is_under_ceilings(track.ruler, limits, bounds, done)
-    (start, end) = (bounds[done], bounds[done + 1])
-    if end <= start {
-      if done == 0 or end == 0 { return none }
-      bounds[done] = end - 1
+    i = if is_forward { done } else { limits.size - 1 - done }
+    proof piece_is_under_ceilings(track.ruler, limits, bounds, i)
+    (start, end) = latest_piece(track, limits[i], bounds[i], bounds[i + 1]) else return :impossible
+    if i + 1 == limits.size and end < bounds[i + 1] { return :impossible }
+
+    is_spoiling = if is_forward { start < bounds[i] } else { end < bounds[i + 1] }
+    bounds[i] = start
+    bounds[i + 1] = end
+    if is_spoiling and furthest - done < depth {
       moves_left -= 1
       done -= 1
-    } else if track.ruler.marks[end] != :banned and track.can_join(start, end, limits[done]) {
-      done += 1
     } else {
-      if done + 1 == limits.size { return none }
-      bounds[done + 1] = end - 1
-      moves_left -= 1
+      if is_spoiling { is_settled = false }
+      done += 1
+      furthest = max(furthest, done)
     }
   }
 
-  bounds
+  if is_settled { :settled } else { :unsettled }
+}
+
+// Returns the latest start and end of a piece that keeps the limit, up to the ones that are given.
+fn latest_piece(track: Track, limit: Int, last_start: Int, last_end: Int) -> (Int, Int)? {
+  proved require track.ruler.has_no_bans() and last_start >= 0
+  proved require 0 <= last_end <= track.ruler.end()
+  claim if result is some((start, end)) {
+    track.ruler.is_piece(start, end, limit) and start <= last_start and end <= last_end
+  }
+
+  claim every start in 0..last_start + 1 {
+    every end in 0..last_end + 1 {
+      if track.ruler.is_piece(start, end, limit) {
+        result is some(latest) and start <= latest.0 and end <= latest.1
+      }
+    }
+  }
+
+  for start in reverse 0..min(last_start, last_end - 1) + 1 {
+    if track.can_join(start, start + 1, limit) {
+      return (start, track.latest_end(start, last_end, limit))
+    }
+  }
+
+  none
 }
 
 // Returns a floor for each bound. No cutting that keeps the limits has that bound any earlier, as

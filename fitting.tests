@@ -1,4 +1,5 @@
-import ./model { Case, Entries }
+import ./model { Case, Entries, random_rooms, room_at }
+import ./packing { cut_everywhere }
 import ./ruler { Ruler }
 
 type SmallLimit = Int where 0 <= it <= 40
@@ -6,7 +7,9 @@ type Limits = List<SmallLimit> where 1 <= it.size <= 5
 
 test "the latest cutting and the floors enclose every cutting" (entries: Entries, small: Limits) {
   (given, limits) = (Case.of(entries), small.map(limit => Int(limit)))
-  ruler = Ruler.new(given.weights, given.required, given.banned)
+  whole = Ruler.new(given.weights, given.required, given.banned)
+  places = cut_everywhere(whole)
+  ruler = whole.only_at(places)
   track = Track.new(ruler)
 
   // The same cuttings of items that each weigh 1 give the sizes of the pieces.
@@ -25,8 +28,30 @@ test "the latest cutting and the floors enclose every cutting" (entries: Entries
   }
 
   earliest = floors(track, limits)
-  expect within.has(latest)
-  expect within.all(bounds => every i, bound in bounds { earliest[i] <= bound <= latest[i] })
+  expect within.has(latest.map(bound => places[bound]))
+  for bounds in within {
+    expect every i, bound in bounds { places[earliest[i]] <= bound <= places[latest[i]] }
+  }
+}
+
+// Lists this long have chains of pieces that take several sweeps.
+test "longer lists have a cutting just when a search that skips no place finds one" (seed: u64) {
+  (given, rooms) = (Case { ..Case.random(seed, 60), banned: [] }, random_rooms(seed))
+  ruler = Ruler.new(given.weights, given.required, [])
+  limit = 1 + (given.weights.max() else 0) / rooms[each(0, 1)]
+  for count, reached in given.places_reached(limit, rooms) {
+    if count == 0 { continue }
+
+    limits = List.filled_by(count, i => limit * room_at(rooms, i))
+    ceilings = List<Int>.filled_by(count + 1, i => if i == 0 { 0 } else { ruler.end() })
+    latest = latest_cutting(Track.new(ruler), limits, ceilings)
+    expect (latest is not none) == reached.has(ruler.end())
+    if latest is some(bounds) {
+      expect every i, weight in given.weights_between(bounds) {
+        bounds[i] < bounds[i + 1] and weight <= limits[i]
+      }
+    }
+  }
 }
 
 test "earlier pieces stop short, so that a small limit gets a light item" {

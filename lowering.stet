@@ -14,6 +14,7 @@ pub data Fit { load: Load, latest: List<Int> }
 // The answer is some weight over one of the rooms, so this makes a binary search for each room.
 // What the earlier searches found settles nearly every step of the later ones.
 pub fn lowest_load(track: Track, rooms: [Room]) -> Fit {
+  proved require track.ruler.has_no_bans()
   proved require rooms.size >= 1 and track.ruler.has_cutting(rooms.size)
   claim is_fit(track.ruler, rooms, result)
   claim every other: List<Int> {
@@ -60,6 +61,7 @@ pub fn lowest_load(track: Track, rooms: [Room]) -> Fit {
 
 // Returns the fit for a lower load, if any cutting keeps that.
 fn tighten(track: Track, rooms: [Room], fit: Fit, load: Load) -> Fit? {
+  proved require track.ruler.has_no_bans()
   proved require is_fit(track.ruler, rooms, fit) and load.is_within(fit.load)
   claim if result is some(lower) {
     lower.load == load and is_fit(track.ruler, rooms, lower)
@@ -74,7 +76,7 @@ fn tighten(track: Track, rooms: [Room], fit: Fit, load: Load) -> Fit? {
 
 // At this load, any piece could hold the whole list.
 fn loosest_fit(track: Track, rooms: [Room]) -> Fit {
-  proved require track.ruler.has_cutting(rooms.size)
+  proved require track.ruler.has_no_bans() and track.ruler.has_cutting(rooms.size)
   claim is_fit(track.ruler, rooms, result)
 
   load = Load { weight: track.ruler.total(), room: 1 }

@@ -1,4 +1,5 @@
 import ./model { Case, Entries, Fraction, SmallRooms, highest_load, room_at }
+import ./packing { cut_everywhere }
 import ./ruler { Ruler }
 
 test "the lowest load needn't be a whole number" {
@@ -10,7 +11,8 @@ test "the lowest load needn't be a whole number" {
 test "the lowest load is what trying every cutting finds" (entries: Entries, small: SmallRooms) {
   given = each(Case.of(entries), Case.of(entries).enlarged(7))
   rooms = small.map(room => Int(room))
-  ruler = Ruler.new(given.weights, given.required, given.banned)
+  whole = Ruler.new(given.weights, given.required, given.banned)
+  ruler = whole.only_at(cut_everywhere(whole))
   cuttings = given.cuttings()
   for count in 1..=given.weights.size {
     rivals = cuttings.filter(pieces => pieces.size == count)

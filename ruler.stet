@@ -101,6 +101,10 @@ pub spec fn Ruler.has_cutting(self, count: Int) -> Bool {
   any bounds: List<Int> { @is_cutting(bounds, @total()) and bounds.size - 1 == count }
 }
 
+pub spec fn Ruler.has_no_bans(self) -> Bool {
+  every mark in @marks { mark != :banned }
+}
+
 pub spec fn Ruler.is_cutting_to(self, end: Int, bounds: [Int], limit: Int) -> Bool {
   bounds.size >= 1
     and bounds[0] == 0

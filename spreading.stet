@@ -58,6 +58,7 @@ pub fn spread(ruler: Ruler, rooms: Rooms, count: Int) -> List<Int> fails Problem
 
 // There's one room for each piece.
 fn best_in_rooms(track: Track, rooms: [Room]) -> List<Int> {
+  proved require track.ruler.has_no_bans()
   proved require rooms.size >= 1 and track.ruler.has_cutting(rooms.size)
   claim result.size - 1 == rooms.size and track.ruler.is_cutting(result, track.ruler.total())
   claim is_lowest_in(track.ruler, rooms, result)

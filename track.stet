@@ -27,6 +27,28 @@ pub fn Track.can_join(self, start: Int, end: Int, limit: Int) -> Bool {
   @last_required[end] <= start and @ruler.weight(start, end) <= limit
 }
 
+// Returns the latest place, up to `last`, to which the items from `start` can join. The steps
+// double before they halve, so a short piece takes few of them, however far off `last` is.
+pub fn Track.latest_end(self, start: Int, last: Int, limit: Int) -> Int {
+  proved require start < last < @ruler.totals.size and is_joinable(@ruler, start, start + 1, limit)
+  claim start < result <= last and is_joinable(@ruler, start, result, limit)
+  claim result == last or not is_joinable(@ruler, start, result + 1, limit)
+
+  if @can_join(start, last, limit) { return last }
+
+  var low = start + 1, high = last
+  while high - low > 1 {
+    invariant start < low < high <= last
+    invariant is_joinable(@ruler, start, low, limit) and not is_joinable(@ruler, start, high, limit)
+    decreases high - low
+
+    middle = low + min(low - start, (high - low) / 2)
+    if @can_join(start, middle, limit) { low = middle } else { high = middle }
+  }
+
+  low
+}
+
 pub spec fn is_joinable(ruler: Ruler, start: Int, end: Int, limit: Int) -> Bool {
   0 <= start <= end < ruler.totals.size
     and (every place in start + 1..end { ruler.marks[place] != :required })
