@@ -35,6 +35,11 @@ fn each_item_alone() {
   }
 }
 
+fn nearly_all_alone(size: Size) {
+  call = Call { weights: saw(size), count: size - 10, rooms: week }
+  expect_highest_load(call.split("nearly all of {size} items alone"), 29, 30)
+}
+
 fn few_places_open() {
   banned = List.filled_by(1_000_000, i => i).filter(place => place % 1000 != 0)
   call = Call { weights: saw(1_000_000), count: 900, rooms: week, banned }
@@ -54,6 +59,7 @@ fn main() {
   all_but_tenths_banned()
   every_cut_required()
   each_item_alone()
+  nearly_all_alone(20_000)
   few_places_open()
   fewest_then_split()
 }
