@@ -122,7 +122,11 @@ fn latest_piece(track: Track, limit: Int, last_start: Int, last_end: Int) -> (In
 // Returns a floor for each bound. No cutting that keeps the limits has that bound any earlier, as
 // the pieces after it couldn't hold the rest of the list.
 pub fn floors(track: Track, limits: [Int]) -> List<Int> {
+  proved require any bounds: List<Int> { fits(track.ruler, limits, bounds) }
   claim result.size == limits.size + 1 and are_floors_from(track.ruler, limits, result, 0)
+
+  // None is lower than it need be, so the table has no cell that's before every cutting's bound.
+  claim fits(track.ruler, limits, result)
 
   var found = List<Int>.filled(limits.size + 1, track.ruler.end())
   for i in reverse 0..limits.size {

@@ -28,6 +28,7 @@ test "the latest cutting and the floors enclose every cutting" (entries: Entries
   }
 
   earliest = floors(track, limits)
+  expect within.has(earliest.map(bound => places[bound]))
   expect within.has(latest.map(bound => places[bound]))
   for bounds in within {
     expect every i, bound in bounds { places[earliest[i]] <= bound <= places[latest[i]] }

@@ -85,11 +85,23 @@ fn fewest_pieces(edit rng: Rng, shape: Weights) {
   panic("no limit would do")
 }
 
+// With nearly as many pieces as the places allow, or nearly as few, each cut stays near one place.
+fn nearly_one_cutting(edit rng: Rng, shape: Weights) {
+  size = 50_000
+  (weights, rooms) = (draw_weights(edit rng, shape, size), draw_week(edit rng))
+  (required, banned) = draw_places(edit rng, size)
+  for count in [required.size + 2 + rng.below(3), size - banned.size - 1 - rng.below(10)] {
+    call = Call { weights, count, rooms, required, banned }
+    _ = call.split("nearly one cutting, {shape.name}, {count} pieces")
+  }
+}
+
 fn main() {
   seed = if Env.args() is [given] { given.to_int() else panic("not a number") } else { 1 }
   var rng = random.new(seed)
   for shape in Weights.all {
     only_one_cutting(edit rng, shape)
+    nearly_one_cutting(edit rng, shape)
     few_places_open(edit rng, shape)
     fewest_pieces(edit rng, shape)
   }
