@@ -119,24 +119,26 @@ fn latest_piece(track: Track, limit: Int, last_start: Int, last_end: Int) -> (In
   none
 }
 
-// Returns a floor for each bound. No cutting that keeps the limits has that bound any earlier, as
-// the pieces after it couldn't hold the rest of the list.
-pub fn floors(track: Track, limits: [Int]) -> List<Int> {
-  proved require any bounds: List<Int> { fits(track.ruler, limits, bounds) }
-  claim result.size == limits.size + 1 and are_floors_from(track.ruler, limits, result, 0)
+// Returns the cutting that keeps the limits and whose bounds are all as early as they can be. Seen
+// from the other end of the list, that's the latest.
+pub fn earliest_cutting(ruler: Ruler, limits: [Int]) -> List<Int> {
+  proved require ruler.has_no_bans() and limits.size >= 1
+  proved require any bounds: List<Int> { fits(ruler, limits, bounds) }
+  claim fits(ruler, limits, result) and are_floors(ruler, limits, result)
 
-  // None is lower than it need be, so the table has no cell that's before every cutting's bound.
-  claim fits(track.ruler, limits, result)
+  (mirror, reversed) = (ruler.mirrored(), limits.reversed())
+  ceilings = loosest_ceilings(mirror, limits.size)
+  latest = latest_cutting(Track.new(mirror), reversed, ceilings) else never
+  List.filled_by(latest.size, i => ruler.end() - latest[limits.size - i])
+}
 
-  var found = List<Int>.filled(limits.size + 1, track.ruler.end())
-  for i in reverse 0..limits.size {
-    end = found[i + 1]
-    var start = end
-    while start > 0 and track.can_join(start - 1, end, limits[i]) { start -= 1 }
-    found[i] = start
+// Returns ceilings that hold for any limits on that many pieces.
+pub fn loosest_ceilings(ruler: Ruler, count: Size) -> List<Int> {
+  claim result.size == count + 1 and every i, ceiling in result {
+    ceiling == if i == 0 { 0 } else { ruler.end() }
   }
 
-  found
+  List<Int>.filled_by(count + 1, i => if i == 0 { 0 } else { ruler.end() })
 }
 
 // Whether the bounds are those of a cutting in which each piece keeps its own limit.
@@ -161,14 +163,11 @@ pub spec fn are_ceilings(ruler: Ruler, limits: [Int], ceilings: [Int]) -> Bool {
     }
 }
 
-pub spec fn are_floors_from(ruler: Ruler, limits: [Int], found: [Int], from: Int) -> Bool {
-  found.size == limits.size + 1
-    and from >= 0
-    and (every i in from..found.size { 0 <= found[i] <= ruler.end() })
+pub spec fn are_floors(ruler: Ruler, limits: [Int], floors: [Int]) -> Bool {
+  floors.size == limits.size + 1
+    and (every floor in floors { 0 <= floor <= ruler.end() })
     and every other: List<Int> {
-      if fits(ruler, limits, other) {
-        every i in from..found.size { found[i] <= other[i] }
-      }
+      if fits(ruler, limits, other) { is_no_later(floors, other) }
     }
 }
 

@@ -5,7 +5,7 @@ import ./ruler { Ruler }
 type SmallLimit = Int where 0 <= it <= 40
 type Limits = List<SmallLimit> where 1 <= it.size <= 5
 
-test "the latest cutting and the floors enclose every cutting" (entries: Entries, small: Limits) {
+test "the earliest and the latest cutting enclose every other" (entries: Entries, small: Limits) {
   (given, limits) = (Case.of(entries), small.map(limit => Int(limit)))
   whole = Ruler.new(given.weights, given.required, given.banned)
   places = cut_everywhere(whole)
@@ -21,13 +21,12 @@ test "the latest cutting and the floors enclose every cutting" (entries: Entries
     }
   }
 
-  ceilings = List<Int>.filled_by(limits.size + 1, i => if i == 0 { 0 } else { ruler.end() })
-  latest = latest_cutting(track, limits, ceilings) else {
+  latest = latest_cutting(track, limits, loosest_ceilings(ruler, limits.size)) else {
     expect within.is_empty()
     return
   }
 
-  earliest = floors(track, limits)
+  earliest = earliest_cutting(ruler, limits)
   expect within.has(earliest.map(bound => places[bound]))
   expect within.has(latest.map(bound => places[bound]))
   for bounds in within {
@@ -44,8 +43,7 @@ test "longer lists have a cutting just when a search that skips no place finds o
     if count == 0 { continue }
 
     limits = List.filled_by(count, i => limit * room_at(rooms, i))
-    ceilings = List<Int>.filled_by(count + 1, i => if i == 0 { 0 } else { ruler.end() })
-    latest = latest_cutting(Track.new(ruler), limits, ceilings)
+    latest = latest_cutting(Track.new(ruler), limits, loosest_ceilings(ruler, count))
     expect (latest is not none) == reached.has(ruler.end())
     if latest is some(bounds) {
       expect every i, weight in given.weights_between(bounds) {

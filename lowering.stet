@@ -1,6 +1,6 @@
 // Finds the lowest possible highest load, when each piece has its own room.
 import ./costs { weight_before }
-import ./fitting { are_ceilings, fits, is_no_later, latest_cutting }
+import ./fitting { are_ceilings, fits, is_no_later, latest_cutting, loosest_ceilings }
 import ./rooms { Load, Room }
 import ./ruler { Ruler }
 import ./terms { is_at_most }
@@ -83,8 +83,7 @@ fn loosest_fit(track: Track, rooms: [Room]) -> Fit {
   limits = load.limits_for(rooms)
   proof limits_agree(track.ruler, rooms, load, limits)
   proof total_is_kept(track.ruler, rooms)
-  var ceilings = List<Int>.filled(rooms.size + 1, track.ruler.end())
-  ceilings[0] = 0
+  ceilings = loosest_ceilings(track.ruler, rooms.size)
   Fit { load, latest: latest_cutting(track, limits, ceilings) else never }
 }
 

@@ -45,6 +45,14 @@ pub fn Ruler.only_at(self, places: [Int]) -> Ruler {
   Ruler { totals: places.map(place => @totals[place]), marks: places.map(place => @marks[place]) }
 }
 
+// Returns the ruler of the same items, from last to first.
+pub fn Ruler.mirrored(self) -> Ruler {
+  claim result.is_mirror_of(self)
+
+  totals = List.filled_by(@totals.size, place => @weight(@end() - place, @end()))
+  Ruler { totals, marks: @marks.reversed() }
+}
+
 fn running_totals(weights: [Int]) -> List<Int> fails Problem {
   claim if succeeds { result.size == weights.size + 1 }
   claim succeeds == are_valid_weights(weights)
@@ -133,6 +141,13 @@ pub spec fn Ruler.is_taken_from(self, whole: Ruler, places: [Int]) -> Bool {
     0 <= place < whole.totals.size
       and @totals[i] == whole.totals[place]
       and @marks[i] == whole.marks[place]
+  }
+}
+
+pub spec fn Ruler.is_mirror_of(self, other: Ruler) -> Bool {
+  @totals.size == other.totals.size and every place in 0..@totals.size {
+    @totals[place] == other.total() - other.totals[other.end() - place]
+      and @marks[place] == other.marks[other.end() - place]
   }
 }
 

@@ -20,6 +20,12 @@ test "the items between the places that are kept count as one" {
   expect ruler.marks == [:required, :required, :free, :required]
 }
 
+test "a mirrored ruler has the items and the marks from last to first" {
+  mirror = Ruler.new([3, 0, 4, 1], [1], [2]).mirrored()
+  expect mirror.totals == [0, 1, 5, 5, 8]
+  expect mirror.marks == [:required, :free, :banned, :required, :required]
+}
+
 test "invalid input is refused, and the item or place is named" {
   expect Ruler.new([1, -2], [], []) fails :negative_weight(1, -2)
   expect Ruler.new([Int.max_value(), 0, 1], [], []) fails :total_too_large(2)

@@ -8,9 +8,8 @@ import ./bidding {
   Bid, Choice, Queue, are_shortened, charge, cost_at, is_bid, is_rest_of, loses_nothing, offers,
 }
 import ./costs { total_at, weight_before }
-import ./fitting { are_ceilings, are_floors_from, fits, floors }
+import ./fitting { are_ceilings, are_floors, fits }
 import ./ruler { Ruler }
-import ./track { Track }
 
 part proofs/rows, proofs/trails
 
@@ -21,20 +20,25 @@ type Row { first: Int, choices: List<Choice?> }
 type Trail { first: Int, starts: List<Size?> }
 
 // Returns the bounds of the cheapest cutting that keeps the limits, when each piece costs its rate
-// times its weight squared. `latest` is the latest cutting that keeps them.
-pub fn share_out(track: Track, limits: [Int], rates: [Integer], latest: [Int]) -> List<Int> {
-  proved require fits(track.ruler, limits, latest) and are_ceilings(track.ruler, limits, latest)
+// times its weight squared. `earliest` and `latest` are the outermost cuttings that keep them.
+pub fn share_out(
+  ruler: Ruler,
+  limits: [Int],
+  rates: [Integer],
+  earliest: [Int],
+  latest: [Int],
+) -> List<Int> {
+  // As both are cuttings, no row begins or ends further out than its bound can really fall.
+  proved require fits(ruler, limits, earliest) and are_floors(ruler, limits, earliest)
+  proved require fits(ruler, limits, latest) and are_ceilings(ruler, limits, latest)
   proved require rates.size == limits.size and every rate in rates { rate.value() >= 0 }
-  claim fits(track.ruler, limits, result)
+  claim fits(ruler, limits, result)
   claim every other: List<Int> {
-    if fits(track.ruler, limits, other) {
-      cost_to(track.ruler, rates, result, limits.size)
-        <= cost_to(track.ruler, rates, other, limits.size)
+    if fits(ruler, limits, other) {
+      cost_to(ruler, rates, result, limits.size) <= cost_to(ruler, rates, other, limits.size)
     }
   }
 
-  ruler = track.ruler
-  earliest = floors(track, limits)
   var row = Row { first: 0, choices: [Choice { start: 0, cost: Integer.from_int(0) }] }
   var trails = List<Trail>()
   for i in 0..limits.size {

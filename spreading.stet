@@ -1,6 +1,7 @@
 // Cuts a list into a given number of pieces, which take their rooms in turn.
 import big { Integer }
 import ./costs { squared, squares_to, weight_before }
+import ./fitting { earliest_cutting }
 import ./lowering { cutting_keeps_higher, keeps, limits_agree, lowest_load }
 import ./packing { cut_everywhere }
 import ./problem { Problem }
@@ -67,7 +68,8 @@ fn best_in_rooms(track: Track, rooms: [Room]) -> List<Int> {
   fit = lowest_load(track, rooms)
   (limits, rates) = (fit.load.limits_for(rooms), rates_of(rooms))
   proof limits_agree(track.ruler, rooms, fit.load, limits)
-  bounds = share_out(track, limits, rates, fit.latest)
+  earliest = earliest_cutting(track.ruler, limits)
+  bounds = share_out(track.ruler, limits, rates, earliest, fit.latest)
   proof cheapest_is_evenest(track.ruler, rooms, fit.load, rates, bounds)
   bounds
 }

@@ -170,7 +170,7 @@ proof fn next_row_is_least(
   i: Int,
 ) {
   require 0 <= i < limits.size, rates.size == limits.size, is_least(ruler, limits, rates, before, i)
-  require are_floors_from(ruler, limits, earliest, 0), are_ceilings(ruler, limits, latest)
+  require are_floors(ruler, limits, earliest), are_ceilings(ruler, limits, latest)
   require row.first == earliest[i + 1], row.choices.size == latest[i + 1] + 1 - row.first
   require step_at(limits, rates, before, i).are_best(ruler, row.first, row.choices)
   claim is_least(ruler, limits, rates, row, i + 1)

@@ -60,6 +60,7 @@ fn main() {
   every_cut_required()
   each_item_alone()
   nearly_all_alone(20_000)
+  nearly_all_alone(100_000)
   few_places_open()
   fewest_then_split()
 }
