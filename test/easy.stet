@@ -55,6 +55,15 @@ fn fewest_then_split() {
   expect_highest_load(Call { weights, count, rooms: week }.split("the fewest pieces"), 1, 1)
 }
 
+fn falling_rooms(count: Size) -> List<Int> { List.filled_by(count, i => 100_000 - i) }
+
+fn one_pair_in_many_rooms() {
+  call = Call { weights: saw(25_001), count: 25_000, rooms: falling_rooms(25_000) }
+  if call.split("one pair, in many rooms").count(piece => piece.items.size > 1) != 1 {
+    panic("there isn't just one pair")
+  }
+}
+
 fn main() {
   all_but_tenths_banned()
   every_cut_required()
@@ -63,4 +72,5 @@ fn main() {
   nearly_all_alone(100_000)
   few_places_open()
   fewest_then_split()
+  one_pair_in_many_rooms()
 }
