@@ -96,12 +96,30 @@ fn nearly_one_cutting(edit rng: Rng, shape: Weights) {
   }
 }
 
+// A caller names nearly every cut, and gives each piece a room of its own.
+fn few_cuts_unnamed(edit rng: Rng, shape: Weights) {
+  (size, named) = (200_000, 20_000)
+  weights = draw_weights(edit rng, shape, size)
+  required = List.filled_by(named, i => i * 10)
+  count = named + 1 + rng.below(3)
+
+  // The rest may only fall in one part of the list.
+  first_open = rng.below(size)
+  banned = List
+    .filled_by(size, i => i)
+    .filter(place => { place % 10 != 0 and (place - first_open).abs() > 500 })
+
+  call = Call { weights, count, rooms: draw_vast_rooms(edit rng, count), required, banned }
+  _ = call.split("few cuts unnamed, {shape.name}, {count} pieces")
+}
+
 fn main() {
   seed = if Env.args() is [given] { given.to_int() else panic("not a number") } else { 1 }
   var rng = random.new(seed)
   for shape in Weights.all {
     only_one_cutting(edit rng, shape)
     nearly_one_cutting(edit rng, shape)
+    few_cuts_unnamed(edit rng, shape)
     few_places_open(edit rng, shape)
     fewest_pieces(edit rng, shape)
   }
