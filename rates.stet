@@ -5,21 +5,23 @@ import ./rooms { Room }
 
 part proofs/rates
 
-// Returns each room's numerator, which is what a unit of squared weight costs there.
-pub fn rates_of(rooms: [Room]) -> List<Integer> {
-  claim result.size == rooms.size and are_rates(result, rooms)
+// Only the denominator is kept, since each numerator is about as wide.
+pub type Rates { pub readonly rooms: List<Room>, pub readonly scale: Integer }
+  claim @scale.value() >= 1 and every room in @rooms { divides(room, @scale.value()) }
+
+pub fn Rates.new(take rooms: List<Room>) -> Rates {
+  claim result.rooms == rooms
 
   scale = common_multiple(rooms)
-  var rates = List<Integer>()
-  for at, room in rooms {
-    invariant rates.size == at
-      and every i in 0..at { is_rate(rates[i].value(), rooms[i], scale.value()) }
+  Rates { rooms, scale }
+}
 
-    (rate, _) = divide(scale, room)
-    rates.push(rate)
-  }
+// Returns the piece's numerator, which is what a unit of squared weight costs there.
+pub fn Rates.of(self, piece: Size) -> Integer {
+  proved require piece < @rooms.size
+  claim result.value() == @value(piece)
 
-  rates
+  divide(@scale, @rooms[piece]).0
 }
 
 fn common_multiple(rooms: [Room]) -> Integer {
@@ -51,9 +53,10 @@ fn divide(number: Integer, room: Room) -> (Integer, Int) {
 // Whether rate / scale is 1 / room.
 pub spec fn is_rate(rate: Int, room: Int, scale: Int) -> Bool { rate >= 1 and rate * room == scale }
 
-pub spec fn are_rates(rates: [Integer], rooms: [Room]) -> Bool {
-  rates.size == rooms.size
-    and every i, room in rooms { is_rate(rates[i].value(), room, rates[0].value() * rooms[0]) }
+pub spec fn Rates.value(self, piece: Int) -> Int {
+  claim result >= 0
+
+  if 0 <= piece < @rooms.size { @scale.value() / @rooms[piece] } else { 0 }
 }
 
 pub spec fn divides(room: Int, number: Int) -> Bool {

@@ -1,10 +1,11 @@
 test "the rates are the smallest whole numbers that are in proportion to 1 / room" {
-  expect rates_of([30, 30, 90, 20]).map(rate => rate.decimal()) == ["6", "6", "2", "9"]
+  rates = Rates.new([30, 30, 90, 20])
+  expect List.filled_by(4, i => rates.of(i).decimal()) == ["6", "6", "2", "9"]
 }
 
 test "the rates may be wider than an i128" {
   most = Int.max_value()
-  rates = rates_of([1, most, most - 1, most - 2])
-  expect rates[0] == Integer.from_int(most).mul_int(most - 1).mul_int(most - 2)
-  expect rates[2] == Integer.from_int(most).mul_int(most - 2)
+  rates = Rates.new([1, most, most - 1, most - 2])
+  expect rates.of(0) == Integer.from_int(most).mul_int(most - 1).mul_int(most - 2)
+  expect rates.of(2) == Integer.from_int(most).mul_int(most - 2)
 }

@@ -9,6 +9,7 @@ import ./bidding {
 }
 import ./costs { total_at, weight_before }
 import ./fitting { are_ceilings, are_floors, fits }
+import ./rates { Rates }
 import ./ruler { Ruler }
 
 part proofs/rows, proofs/trails
@@ -24,14 +25,14 @@ type Trail { first: Int, starts: List<Size?> }
 pub fn share_out(
   ruler: Ruler,
   limits: [Int],
-  rates: [Integer],
+  rates: Rates,
   earliest: [Int],
   latest: [Int],
 ) -> List<Int> {
   // As both are cuttings, no row begins or ends further out than its bound can really fall.
   proved require fits(ruler, limits, earliest) and are_floors(ruler, limits, earliest)
   proved require fits(ruler, limits, latest) and are_ceilings(ruler, limits, latest)
-  proved require rates.size == limits.size and every rate in rates { rate.value() >= 0 }
+  proved require rates.rooms.size == limits.size
   claim fits(ruler, limits, result)
   claim every other: List<Int> {
     if fits(ruler, limits, other) {
@@ -49,7 +50,7 @@ pub fn share_out(
     invariant trails.size == i and are_trails_to(ruler, limits, rates, trails, row)
 
     spec before = row
-    row = next_row(ruler, row, limits[i], rates[i], earliest[i + 1], latest[i + 1])
+    row = next_row(ruler, row, limits[i], rates.of(i), earliest[i + 1], latest[i + 1])
     trail = row.trail()
     proof next_row_is_least(ruler, limits, rates, earliest, latest, before, row, i)
     proof trail_leads_on(ruler, limits, rates, trails, before, row, trail)
@@ -104,7 +105,7 @@ fn Row.trail(self) -> Trail {
   Trail { first: @first, starts: @choices.map(choice => choice?.start) }
 }
 
-fn trace_back(ruler: Ruler, limits: [Int], rates: [Integer], trails: [Trail]) -> List<Int> {
+fn trace_back(ruler: Ruler, limits: [Int], rates: Rates, trails: [Trail]) -> List<Int> {
   spec cost = trail_cost(ruler, limits, rates, trails, ruler.end())
 
   proved require trails.size == limits.size and cost is not none
@@ -122,10 +123,10 @@ fn trace_back(ruler: Ruler, limits: [Int], rates: [Integer], trails: [Trail]) ->
 }
 
 // What the first `count` pieces of a cutting cost.
-pub spec fn cost_to(ruler: Ruler, rates: [Integer], bounds: [Int], count: Int) -> Int {
+pub spec fn cost_to(ruler: Ruler, rates: Rates, bounds: [Int], count: Int) -> Int {
   decreases count
 
-  if not (0 < count <= rates.size) { return 0 }
+  if count <= 0 { return 0 }
   cost_to(ruler, rates, bounds, count - 1)
-    + charge(rates[count - 1].value(), weight_before(ruler, bounds, count))
+    + charge(rates.value(count - 1), weight_before(ruler, bounds, count))
 }

@@ -1,11 +1,10 @@
 // Cuts a list into a given number of pieces, which take their rooms in turn.
-import big { Integer }
 import ./costs { squared, squares_to, weight_before }
 import ./fitting { earliest_cutting }
 import ./lowering { cutting_keeps_higher, keeps, limits_agree, lowest_load }
 import ./packing { cut_everywhere }
 import ./problem { Problem }
-import ./rates { are_rates, divides, divides_product, is_rate, quotient_is_rate, rates_of }
+import ./rates { Rates, divides, divides_product, is_rate, quotient_is_rate }
 import ./rooms { Load, Room, Rooms }
 import ./ruler { Ruler }
 import ./sharing { cost_to, share_out }
@@ -66,7 +65,7 @@ fn best_in_rooms(track: Track, rooms: [Room]) -> List<Int> {
   claim every scale: Scale { is_evenest_at(track.ruler, rooms, scale, result) }
 
   fit = lowest_load(track, rooms)
-  (limits, rates) = (fit.load.limits_for(rooms), rates_of(rooms))
+  (limits, rates) = (fit.load.limits_for(rooms), Rates.new(rooms))
   proof limits_agree(track.ruler, rooms, fit.load, limits)
   earliest = earliest_cutting(track.ruler, limits)
   bounds = share_out(track.ruler, limits, rates, earliest, fit.latest)

@@ -145,7 +145,7 @@ proof fn start_joins(ruler: Ruler, step: Step, before: [Bid], after: [Bid], plac
 }
 
 // The row has every cutting's bound after `count` pieces, at no more than that cutting's cost.
-spec fn is_least(ruler: Ruler, limits: [Int], rates: [Integer], row: Row, count: Int) -> Bool {
+spec fn is_least(ruler: Ruler, limits: [Int], rates: Rates, row: Row, count: Int) -> Bool {
   0 <= count <= limits.size and row.is_cuttable(ruler) and every other: List<Int> {
     if fits(ruler, limits, other) {
       row.has(other[count]) and row.cost(other[count]) <= cost_to(ruler, rates, other, count)
@@ -153,23 +153,23 @@ spec fn is_least(ruler: Ruler, limits: [Int], rates: [Integer], row: Row, count:
   }
 }
 
-spec fn step_at(limits: [Int], rates: [Integer], before: Row, i: Int) -> Step {
-  require 0 <= i < limits.size, i < rates.size
+spec fn step_at(limits: [Int], rates: Rates, before: Row, i: Int) -> Step {
+  require 0 <= i < limits.size
 
-  Step { before, limit: limits[i], rate: rates[i].value() }
+  Step { before, limit: limits[i], rate: rates.value(i) }
 }
 
 proof fn next_row_is_least(
   ruler: Ruler,
   limits: [Int],
-  rates: [Integer],
+  rates: Rates,
   earliest: [Int],
   latest: [Int],
   before: Row,
   row: Row,
   i: Int,
 ) {
-  require 0 <= i < limits.size, rates.size == limits.size, is_least(ruler, limits, rates, before, i)
+  require 0 <= i < limits.size, is_least(ruler, limits, rates, before, i)
   require are_floors(ruler, limits, earliest), are_ceilings(ruler, limits, latest)
   require row.first == earliest[i + 1], row.choices.size == latest[i + 1] + 1 - row.first
   require step_at(limits, rates, before, i).are_best(ruler, row.first, row.choices)

@@ -121,36 +121,30 @@ proof fn rates_scale_alike(weight: Int, room: Int, rate: Int, multiple: Int, sca
 proof fn costs_scale_alike(
   ruler: Ruler,
   rooms: [Room],
-  rates: [Integer],
+  rates: Rates,
   scale: Int,
   bounds: [Int],
   count: Int,
 ) {
   require rooms.size >= 1,
     0 <= count <= rooms.size,
-    are_rates(rates, rooms),
+    rates.rooms == rooms,
     is_common_multiple(rooms, scale)
-  claim scaled_to(ruler, rooms, scale, bounds, count) * (rates[0].value() * rooms[0])
+  claim scaled_to(ruler, rooms, scale, bounds, count) * rates.scale.value()
     == cost_to(ruler, rates, bounds, count) * scale
   decreases count
 
   if count > 0 {
     costs_scale_alike(ruler, rooms, rates, scale, bounds, count - 1)
-    (weight, multiple) = (weight_before(ruler, bounds, count), rates[0].value() * rooms[0])
-    rates_scale_alike(weight, rooms[count - 1], rates[count - 1].value(), multiple, scale)
+    (weight, multiple) = (weight_before(ruler, bounds, count), rates.scale.value())
+    rates_scale_alike(weight, rooms[count - 1], rates.value(count - 1), multiple, scale)
   }
 }
 
-proof fn cheapest_is_evenest(
-  ruler: Ruler,
-  rooms: [Room],
-  load: Load,
-  rates: [Integer],
-  bounds: [Int],
-) {
+proof fn cheapest_is_evenest(ruler: Ruler, rooms: [Room], load: Load, rates: Rates, bounds: [Int]) {
   spec count = rooms.size
 
-  require count >= 1, are_rates(rates, rooms), keeps(ruler, rooms, bounds, load.weight, load.room)
+  require count >= 1, rates.rooms == rooms, keeps(ruler, rooms, bounds, load.weight, load.room)
   require every other: List<Int> {
     if keeps(ruler, rooms, other, load.weight, load.room) {
       cost_to(ruler, rates, bounds, count) <= cost_to(ruler, rates, other, count)

@@ -12,13 +12,7 @@ spec fn is_trail_of(trail: Trail, row: Row) -> Bool {
 }
 
 // The cost of the pieces that the trails give, or none unless allowed pieces lead back to 0.
-spec fn trail_cost(
-  ruler: Ruler,
-  limits: [Int],
-  rates: [Integer],
-  trails: [Trail],
-  end: Int,
-) -> Int? {
+spec fn trail_cost(ruler: Ruler, limits: [Int], rates: Rates, trails: [Trail], end: Int) -> Int? {
   decreases trails.size
 
   if trails.is_empty() {
@@ -27,18 +21,16 @@ spec fn trail_cost(
 
   last = trails.size - 1
   start = trails[last].start_for(end) else return none
-  if last >= min(limits.size, rates.size) or not ruler.is_piece(start, end, limits[last]) {
-    return none
-  }
+  if last >= limits.size or not ruler.is_piece(start, end, limits[last]) { return none }
 
   before = trail_cost(ruler, limits, rates, trails[..last], start) else return none
-  before + charge(rates[last].value(), total_at(ruler, end) - total_at(ruler, start))
+  before + charge(rates.value(last), total_at(ruler, end) - total_at(ruler, start))
 }
 
 spec fn are_trails_to(
   ruler: Ruler,
   limits: [Int],
-  rates: [Integer],
+  rates: Rates,
   trails: [Trail],
   row: Row,
 ) -> Bool {
@@ -52,13 +44,13 @@ spec fn are_trails_to(
 proof fn trail_leads_on(
   ruler: Ruler,
   limits: [Int],
-  rates: [Integer],
+  rates: Rates,
   trails: [Trail],
   before: Row,
   row: Row,
   trail: Trail,
 ) {
-  require trails.size < limits.size, rates.size == limits.size
+  require trails.size < limits.size
   require are_trails_to(ruler, limits, rates, trails, before), is_trail_of(trail, row)
   require step_at(limits, rates, before, trails.size).are_best(ruler, row.first, row.choices)
   claim are_trails_to(ruler, limits, rates, trails + [trail], row)
@@ -73,7 +65,7 @@ spec fn follows_from(trails: [Trail], bounds: [Int], from: Int) -> Bool {
 proof fn trail_is_cutting(
   ruler: Ruler,
   limits: [Int],
-  rates: [Integer],
+  rates: Rates,
   trails: [Trail],
   bounds: [Int],
   count: Int,
