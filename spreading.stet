@@ -65,10 +65,17 @@ fn best_in_rooms(track: Track, rooms: [Room]) -> List<Int> {
   claim every scale: Scale { is_evenest_at(track.ruler, rooms, scale, result) }
 
   fit = lowest_load(track, rooms)
-  (limits, rates) = (fit.load.limits_for(rooms), Rates.new(rooms))
+  limits = fit.load.limits_for(rooms)
   proof limits_agree(track.ruler, rooms, fit.load, limits)
-  earliest = earliest_cutting(track.ruler, limits)
-  bounds = share_out(track.ruler, limits, rates, earliest, fit.latest)
+  (earliest, latest) = (earliest_cutting(track.ruler, limits), fit.latest)
+
+  // A piece that can't move makes no cutting more even than another. Taking its room as 1 keeps the
+  // exact sums from growing wider on its account.
+  rates = Rates.new(List<Room>.filled_by(rooms.size, i => {
+    if earliest[i] == latest[i] and earliest[i + 1] == latest[i + 1] { 1 } else { rooms[i] }
+  }))
+
+  bounds = share_out(track.ruler, limits, rates, earliest, latest)
   proof cheapest_is_evenest(track.ruler, rooms, fit.load, rates, bounds)
   bounds
 }
