@@ -55,10 +55,25 @@ fn fewest_then_split() {
   expect_highest_load(Call { weights, count, rooms: week }.split("the fewest pieces"), 1, 1)
 }
 
-fn falling_rooms(count: Size) -> List<Int> { List.filled_by(count, i => 100_000 - i) }
+fn falling_rooms(count: Size, largest: Int) -> List<Int> { List.filled_by(count, i => largest - i) }
+
+// The larger half of the rooms get 11 items each, and the others 10.
+fn rooms_in_either_order(half: Size, largest: Int) {
+  (weights, count) = (List.filled(21 * half, 1), 2 * half)
+  var rooms = falling_rooms(count, largest), sizes = List.filled(half, 11) + List.filled(half, 10)
+  for order in ["falling", "rising"] {
+    call = Call { weights, count, rooms }
+    if call.split("{count} {order} rooms").map(piece => piece.weight) != sizes {
+      panic("the larger pieces aren't in the larger rooms")
+    }
+
+    rooms.reverse()
+    sizes.reverse()
+  }
+}
 
 fn one_pair_in_many_rooms() {
-  call = Call { weights: saw(25_001), count: 25_000, rooms: falling_rooms(25_000) }
+  call = Call { weights: saw(25_001), count: 25_000, rooms: falling_rooms(25_000, 100_000) }
   if call.split("one pair, in many rooms").count(piece => piece.items.size > 1) != 1 {
     panic("there isn't just one pair")
   }
@@ -72,5 +87,7 @@ fn main() {
   nearly_all_alone(100_000)
   few_places_open()
   fewest_then_split()
+  rooms_in_either_order(2000, 100_000)
+  rooms_in_either_order(20_000, 1_000_000)
   one_pair_in_many_rooms()
 }
