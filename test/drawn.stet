@@ -113,6 +113,18 @@ fn few_cuts_unnamed(edit rng: Rng, shape: Weights) {
   _ = call.split("few cuts unnamed, {shape.name}, {count} pieces")
 }
 
+// Equal jobs go to many workers, each a little faster or slower than the others.
+fn rooms_in_any_order(edit rng: Rng) {
+  count = 20_000
+  weights = List.filled(count + 1 + rng.below(10 * count), 1 + rng.below(heaviest))
+  var rooms = List.filled_by(count, _ => 1_000_000_000 + rng.below(10_000_000))
+  _ = Call { weights, count, rooms }.split("rooms in no order, {weights.size} items")
+  rooms.sort()
+  _ = Call { weights, count, rooms }.split("rising rooms, {weights.size} items")
+  rooms.reverse()
+  _ = Call { weights, count, rooms }.split("falling rooms, {weights.size} items")
+}
+
 fn main() {
   seed = if Env.args() is [given] { given.to_int() else panic("not a number") } else { 1 }
   var rng = random.new(seed)
@@ -122,5 +134,6 @@ fn main() {
     few_cuts_unnamed(edit rng, shape)
     few_places_open(edit rng, shape)
     fewest_pieces(edit rng, shape)
+    rooms_in_any_order(edit rng)
   }
 }
