@@ -1,4 +1,5 @@
 // Finds the lowest possible highest load, when each piece has its own room.
+import random
 import ./costs { weight_before }
 import ./fitting { are_ceilings, fits, is_no_later, latest_cutting, loosest_ceilings }
 import ./rooms { Load, Room }
@@ -12,7 +13,8 @@ part proofs/lowering
 pub data Fit { load: Load, latest: List<Int> }
 
 // The answer is some weight over one of the rooms, so this makes a binary search for each room.
-// What the earlier searches found settles nearly every step of the later ones.
+// What the earlier searches found settles nearly every step of the later ones, so long as the rooms
+// come in no particular order. If they were sorted, each might do slightly better than the last.
 pub fn lowest_load(track: Track, rooms: [Room]) -> Fit {
   proved require track.ruler.has_no_bans()
   proved require rooms.size >= 1 and track.ruler.has_cutting(rooms.size)
@@ -28,13 +30,15 @@ pub fn lowest_load(track: Track, rooms: [Room]) -> Fit {
   total = track.ruler.total()
   proof negative_is_too_low(track.ruler, rooms, 1)
   var best = loosest_fit(track, rooms), too_low = Load { weight: -1, room: 1 }
-  for at, room in rooms {
-    invariant every i in 0..at { is_settled(track.ruler, rooms, best.load, rooms[i]) }
+  var shuffled = copy rooms, rng = random.new(0)
+  rng.shuffle(edit shuffled)
+  for at, room in shuffled {
+    invariant every i in 0..at { is_settled(track.ruler, rooms, best.load, shuffled[i]) }
 
     // The weights in low + 1..=high are still open.
     var low = -1, high = total
     while low < high {
-      invariant every i in 0..at { is_settled(track.ruler, rooms, best.load, rooms[i]) }
+      invariant every i in 0..at { is_settled(track.ruler, rooms, best.load, shuffled[i]) }
       invariant is_too_low(track.ruler, rooms, low, room)
       invariant high == total or is_at_most(best.load.weight, best.load.room, high + 1, room)
       decreases high - low
