@@ -2,6 +2,8 @@
 import ./ruler { Ruler }
 import ./track { Track, is_joinable }
 
+part proofs/fitting
+
 type Outcome = settled | unsettled | impossible
 
 // Returns the cutting into limits.size pieces whose bounds are all as late as they can be, or none
@@ -128,8 +130,11 @@ pub fn earliest_cutting(ruler: Ruler, limits: [Int]) -> List<Int> {
 
   (mirror, reversed) = (ruler.mirrored(), limits.reversed())
   ceilings = loosest_ceilings(mirror, limits.size)
+  proof cuttings_mirror(ruler, mirror, limits, reversed)
   latest = latest_cutting(Track.new(mirror), reversed, ceilings) else never
-  List.filled_by(latest.size, i => ruler.end() - latest[limits.size - i])
+  earliest = List.filled_by(latest.size, i => ruler.end() - latest[limits.size - i])
+  proof latest_mirrors_earliest(ruler, mirror, limits, reversed, latest, earliest)
+  earliest
 }
 
 // Returns ceilings that hold for any limits on that many pieces.
@@ -169,20 +174,4 @@ pub spec fn are_floors(ruler: Ruler, limits: [Int], floors: [Int]) -> Bool {
     and every other: List<Int> {
       if fits(ruler, limits, other) { is_no_later(floors, other) }
     }
-}
-
-proof fn piece_is_under_ceilings(ruler: Ruler, limits: [Int], ceilings: [Int], i: Int) {
-  require are_ceilings(ruler, limits, ceilings), 0 <= i < limits.size
-  claim every other: List<Int> {
-    if fits(ruler, limits, other) {
-      other[i] <= ceilings[i]
-        and other[i + 1] <= ceilings[i + 1]
-        and ruler.is_piece(other[i], other[i + 1], limits[i])
-    }
-  }
-}
-
-proof fn sum_is_within(bounds: [Int], end: Int) {
-  require every bound in bounds { 0 <= bound <= end }
-  claim bounds.sum() <= bounds.size * end
 }

@@ -6,6 +6,8 @@ import ./problem { Problem }
 import ./ruler { Ruler }
 import ./splicing { splice }
 
+part proofs/splitting
+
 pub data Span { start: Size, end: Size, weight: Int } where start <= end
 
 // Returns the bounds of the pieces.
@@ -72,9 +74,15 @@ pub fn is_only_cutting(ruler: Ruler, bounds: [Int]) -> Bool {
   proved require ruler.is_cutting(bounds, ruler.total())
   claim if result { is_unrivaled(ruler, bounds) }
 
-  bounds.all(bound => ruler.marks[bound] == :required) or every i in 1..bounds.size {
-    every place in bounds[i - 1] + 1..bounds[i] { ruler.marks[place] == :banned }
+  proof extremes_are_unrivaled(ruler, bounds)
+  if bounds.all(bound => ruler.marks[bound] == :required) { return true }
+  for i in 1..bounds.size {
+    invariant skips_only_banned(ruler, bounds[..i])
+
+    if ruler.marks[bounds[i - 1] + 1..bounds[i]].has(:free) { return false }
   }
+
+  true
 }
 
 pub fn spans_of(ruler: Ruler, bounds: [Int]) -> List<Span> {

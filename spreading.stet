@@ -1,8 +1,8 @@
 // Cuts a list into a given number of pieces, which take their rooms in turn.
 import ./costs { squared, squares_to, weight_before }
-import ./fitting { earliest_cutting }
+import ./fitting { earliest_cutting, is_no_later }
 import ./lowering { cutting_keeps_higher, keeps, limits_agree, lowest_load }
-import ./packing { cut_everywhere }
+import ./packing { cut_everywhere, skips_only_banned }
 import ./problem { Problem }
 import ./rates { Rates, divides, divides_product, is_rate, quotient_is_rate }
 import ./rooms { Load, Room, Rooms }
@@ -12,7 +12,7 @@ import ./splitting { any_cutting, best_cutting, is_count_out_of_reach, is_evenes
 import ./terms { is_at_most, room_of, room_product, scaled_square }
 import ./track { Track }
 
-part proofs/spreading
+part proofs/merging, proofs/spreading
 
 // Returns the bounds of the pieces.
 pub fn spread(ruler: Ruler, rooms: Rooms, count: Int) -> List<Int> fails Problem {
@@ -49,20 +49,28 @@ pub fn spread(ruler: Ruler, rooms: Rooms, count: Int) -> List<Int> fails Problem
 
   own_rooms = List.filled_by(count, i => rooms.of(i))
   prove own_rooms == given
+  best_in_rooms(ruler, own_rooms)
+}
+
+// There's one room for each piece.
+fn best_in_rooms(ruler: Ruler, rooms: [Room]) -> List<Int> {
+  proved require rooms.size >= 1 and ruler.has_cutting(rooms.size)
+  claim is_best_in(ruler, rooms, result)
 
   // The search and the table only see the places that may be cut, so the others cost them nothing.
   places = cut_everywhere(ruler)
   merged = ruler.only_at(places)
-  best_in_rooms(Track.new(merged), own_rooms).map(bound => places[bound])
+  proof merging_keeps_count(ruler, places, merged, rooms.size)
+  best = best_without_bans(Track.new(merged), rooms)
+  bounds = best.map(bound => places[bound])
+  proof merging_keeps_best(ruler, places, merged, rooms, best, bounds)
+  bounds
 }
 
-// There's one room for each piece.
-fn best_in_rooms(track: Track, rooms: [Room]) -> List<Int> {
+fn best_without_bans(track: Track, rooms: [Room]) -> List<Int> {
   proved require track.ruler.has_no_bans()
   proved require rooms.size >= 1 and track.ruler.has_cutting(rooms.size)
-  claim result.size - 1 == rooms.size and track.ruler.is_cutting(result, track.ruler.total())
-  claim is_lowest_in(track.ruler, rooms, result)
-  claim every scale: Scale { is_evenest_at(track.ruler, rooms, scale, result) }
+  claim is_best_in(track.ruler, rooms, result)
 
   fit = lowest_load(track, rooms)
   limits = fit.load.limits_for(rooms)
@@ -76,8 +84,16 @@ fn best_in_rooms(track: Track, rooms: [Room]) -> List<Int> {
   }))
 
   bounds = share_out(track.ruler, limits, rates, earliest, latest)
+  proof moving_pieces_are_rated(track.ruler, rooms, fit.load, rates, earliest, latest)
   proof cheapest_is_evenest(track.ruler, rooms, fit.load, rates, bounds)
   bounds
+}
+
+spec fn is_best_in(ruler: Ruler, rooms: [Room], bounds: [Int]) -> Bool {
+  bounds.size - 1 == rooms.size
+    and ruler.is_cutting(bounds, ruler.total())
+    and is_lowest_in(ruler, rooms, bounds)
+    and every scale: Scale { is_evenest_at(ruler, rooms, scale, bounds) }
 }
 
 // It keeps any limit on the weight that a cutting into as many pieces keeps.

@@ -117,34 +117,85 @@ proof fn rates_scale_alike(weight: Int, room: Int, rate: Int, multiple: Int, sca
   claim scaled_square(weight, room, scale) * multiple == rate * squared(weight) * scale
 }
 
-// The code's costs and the claims' are the same sum, times different scales.
+// Each piece has its own room's rate, or else weighs the same in both cuttings.
+spec fn is_rated(ruler: Ruler, rooms: [Room], rates: Rates, a: [Int], b: [Int]) -> Bool {
+  rates.rooms.size == rooms.size and every i in 0..rooms.size {
+    rates.rooms[i] == rooms[i] or weight_before(ruler, a, i + 1) == weight_before(ruler, b, i + 1)
+  }
+}
+
+spec fn are_all_rated(ruler: Ruler, rooms: [Room], load: Load, rates: Rates) -> Bool {
+  every a: List<Int> {
+    every b: List<Int> {
+      if keeps(ruler, rooms, a, load.weight, load.room)
+          and keeps(ruler, rooms, b, load.weight, load.room) {
+        is_rated(ruler, rooms, rates, a, b)
+      }
+    }
+  }
+}
+
+proof fn moving_pieces_are_rated(
+  ruler: Ruler,
+  rooms: [Room],
+  load: Load,
+  rates: Rates,
+  earliest: [Int],
+  latest: [Int],
+) {
+  require rates.rooms.size == rooms.size, earliest.size == latest.size == rooms.size + 1
+  require every i in 0..rooms.size {
+    rates.rooms[i] == rooms[i] or (earliest[i] == latest[i] and earliest[i + 1] == latest[i + 1])
+  }
+
+  require every other: List<Int> {
+    if keeps(ruler, rooms, other, load.weight, load.room) {
+      is_no_later(earliest, other) and is_no_later(other, latest)
+    }
+  }
+
+  claim are_all_rated(ruler, rooms, load, rates)
+}
+
+// Two cuttings' costs in the code and in the claims differ by the same, times different scales.
 proof fn costs_scale_alike(
   ruler: Ruler,
   rooms: [Room],
   rates: Rates,
   scale: Int,
-  bounds: [Int],
+  a: [Int],
+  b: [Int],
   count: Int,
 ) {
-  require rooms.size >= 1,
-    0 <= count <= rooms.size,
-    rates.rooms == rooms,
-    is_common_multiple(rooms, scale)
-  claim scaled_to(ruler, rooms, scale, bounds, count) * rates.scale.value()
-    == cost_to(ruler, rates, bounds, count) * scale
+  spec multiple = rates.scale.value()
+
+  require 0 <= count <= rooms.size, is_common_multiple(rooms, scale)
+  require is_rated(ruler, rooms, rates, a, b)
+
+  claim (scaled_to(ruler, rooms, scale, a, count) - scaled_to(ruler, rooms, scale, b, count))
+      * multiple
+    == (cost_to(ruler, rates, a, count) - cost_to(ruler, rates, b, count)) * scale
+
   decreases count
 
   if count > 0 {
-    costs_scale_alike(ruler, rooms, rates, scale, bounds, count - 1)
-    (weight, multiple) = (weight_before(ruler, bounds, count), rates.scale.value())
-    rates_scale_alike(weight, rooms[count - 1], rates.value(count - 1), multiple, scale)
+    costs_scale_alike(ruler, rooms, rates, scale, a, b, count - 1)
+    (room, rate) = (rooms[count - 1], rates.value(count - 1))
+    if rates.rooms[count - 1] == room {
+      quotient_is_rate(multiple, room)
+      rates_scale_alike(weight_before(ruler, a, count), room, rate, multiple, scale)
+      rates_scale_alike(weight_before(ruler, b, count), room, rate, multiple, scale)
+    } else {
+      prove weight_before(ruler, a, count) == weight_before(ruler, b, count)
+    }
   }
 }
 
 proof fn cheapest_is_evenest(ruler: Ruler, rooms: [Room], load: Load, rates: Rates, bounds: [Int]) {
   spec count = rooms.size
 
-  require count >= 1, rates.rooms == rooms, keeps(ruler, rooms, bounds, load.weight, load.room)
+  require count >= 1, are_all_rated(ruler, rooms, load, rates)
+  require keeps(ruler, rooms, bounds, load.weight, load.room), bounds.size <= Size.max_items()
   require every other: List<Int> {
     if keeps(ruler, rooms, other, load.weight, load.room) {
       cost_to(ruler, rates, bounds, count) <= cost_to(ruler, rates, other, count)
@@ -161,8 +212,8 @@ proof fn cheapest_is_evenest(ruler: Ruler, rooms: [Room], load: Load, rates: Rat
         }
       }
     } by {
-      costs_scale_alike(ruler, rooms, rates, scale.value, bounds, count)
-      costs_scale_alike(ruler, rooms, rates, scale.value, other, count)
+      prove keeps(ruler, rooms, other, load.weight, load.room)
+      costs_scale_alike(ruler, rooms, rates, scale.value, bounds, other, count)
     }
   }
 }
