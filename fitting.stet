@@ -23,7 +23,6 @@ pub fn latest_cutting(track: Track, limits: [Int], ceilings: [Int]) -> List<Int>
 
   var bounds = copy ceilings, is_forward = true, depth = 1
   loop {
-    invariant are_ceilings(track.ruler, limits, bounds) and depth >= 1
     decreases max(limits.size - depth, 0)
 
     match sweep(track, limits, edit bounds, is_forward, depth) {

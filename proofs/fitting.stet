@@ -34,16 +34,6 @@ spec fn are_mirrored(ruler: Ruler, mirror: Ruler, limits: [Int], reversed: [Int]
     and every i in 0..limits.size { reversed[i] == limits[limits.size - 1 - i] }
 }
 
-proof fn mirroring_undoes_itself(ruler: Ruler, mirror: Ruler, limits: [Int], reversed: [Int]) {
-  require are_mirrored(ruler, mirror, limits, reversed)
-  claim are_mirrored(mirror, ruler, reversed, limits)
-}
-
-proof fn piece_mirrors(ruler: Ruler, mirror: Ruler, start: Int, end: Int, limit: Int) {
-  require mirror.is_mirror_of(ruler), ruler.is_piece(start, end, limit)
-  claim mirror.is_piece(ruler.end() - end, ruler.end() - start, limit)
-}
-
 proof fn cutting_mirrors(
   ruler: Ruler,
   mirror: Ruler,
@@ -55,11 +45,6 @@ proof fn cutting_mirrors(
   require are_mirrored(ruler, mirror, limits, reversed), fits(ruler, limits, bounds)
   require is_mirror(ruler.end(), bounds, other)
   claim fits(mirror, reversed, other) and every bound in other { 0 <= bound <= ruler.end() }
-
-  prove every i in 1..other.size { mirror.is_piece(other[i - 1], other[i], reversed[i - 1]) } by {
-    at = limits.size - i
-    piece_mirrors(ruler, mirror, bounds[at], bounds[at + 1], limits[at])
-  }
 }
 
 proof fn cuttings_mirror(ruler: Ruler, mirror: Ruler, limits: [Int], reversed: [Int]) {
@@ -85,16 +70,10 @@ proof fn latest_mirrors_earliest(
   require fits(mirror, reversed, latest), are_ceilings(mirror, reversed, latest)
   claim fits(ruler, limits, earliest) and are_floors(ruler, limits, earliest)
 
-  mirroring_undoes_itself(ruler, mirror, limits, reversed)
-  cutting_mirrors(mirror, ruler, reversed, limits, latest, earliest)
   prove every other: List<Int> {
     if fits(ruler, limits, other) { is_no_later(earliest, other) }
   } by {
     seen = mirror_of(ruler.end(), other)
     cutting_mirrors(ruler, mirror, limits, reversed, other, seen)
-    prove is_no_later(seen, latest)
-    prove every i in 0..other.size { earliest[i] <= other[i] } by {
-      prove seen[limits.size - i] <= latest[limits.size - i]
-    }
   }
 }

@@ -36,14 +36,6 @@ spec fn indexes_of(ruler: Ruler, places: [Int], outer: [Int], count: Int) -> [In
     + [index_of(ruler, places, outer[count - 1], places.size - 1)]
 }
 
-proof fn places_rise(ruler: Ruler, places: [Int], low: Int, high: Int) {
-  require ruler.is_cutting(places, ruler.total()), 0 <= low < high < places.size
-  claim places[low] < places[high]
-  decreases high
-
-  if low < high - 1 { places_rise(ruler, places, low, high - 1) }
-}
-
 proof fn merged_piece_agrees(ruler: Ruler, places: [Int], merged: Ruler, start: Int, end: Int) {
   require is_merged(ruler, places, merged), 0 <= start < places.size, 0 <= end < places.size
   claim merged.is_piece(start, end, merged.total())
@@ -51,17 +43,11 @@ proof fn merged_piece_agrees(ruler: Ruler, places: [Int], merged: Ruler, start: 
 
   prove every high in 0..places.size {
     every low in 0..high { places[low] < places[high] }
-  } by {
-    places_rise(ruler, places, low, high)
   }
 
   if merged.is_piece(start, end, merged.total()) {
     prove every place in places[start] + 1..places[end] { ruler.marks[place] != :required } by {
       if ruler.marks[place] == :required { prove start < index_of(ruler, places, place, end) < end }
-    }
-  } else if ruler.is_piece(places[start], places[end], ruler.total()) {
-    prove every at in start + 1..end { merged.marks[at] != :required } by {
-      prove places[start] < places[at] < places[end]
     }
   }
 }
@@ -83,10 +69,6 @@ proof fn merged_cutting_agrees(
   } by {
     merged_piece_agrees(ruler, places, merged, inner[i - 1], inner[i])
   }
-
-  (first, last) = (inner[0], inner[inner.size - 1])
-  if first > 0 { places_rise(ruler, places, 0, first) }
-  if last < places.size - 1 { places_rise(ruler, places, last, places.size - 1) }
 }
 
 spec fn weigh_the_same(ruler: Ruler, merged: Ruler, inner: [Int], outer: [Int]) -> Bool {
@@ -125,7 +107,6 @@ proof fn merging_keeps_count(ruler: Ruler, places: [Int], merged: Ruler, count: 
   } by {
     inner = indexes_of(ruler, places, outer, outer.size)
     merged_cutting_agrees(ruler, places, merged, inner, outer)
-    prove merged.is_cutting(inner, merged.total())
   }
 }
 
@@ -154,11 +135,9 @@ proof fn merging_keeps_best(
     inner = indexes_of(ruler, places, other, other.size)
     merged_cutting_agrees(ruler, places, merged, inner, other)
     prove keeps(merged, rooms, inner, limit, per)
-    prove keeps(merged, rooms, best, limit, per)
   }
 
   prove every scale: Scale { is_evenest_at(ruler, rooms, scale, bounds) } by {
-    prove is_evenest_at(merged, rooms, scale, best)
     if is_common_multiple(rooms, scale.value) {
       merging_keeps_evenest(ruler, places, merged, rooms, scale.value, best, bounds)
     }

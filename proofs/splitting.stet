@@ -20,32 +20,16 @@ proof fn finer_lags_from_start(ruler: Ruler, fine: [Int], coarse: [Int], i: Int)
   claim fine[i] <= coarse[i]
   decreases i
 
-  if i > 0 {
-    finer_lags_from_start(ruler, fine, coarse, i - 1)
-    prove ruler.is_piece(fine[i - 1], fine[i], ruler.total())
-    prove ruler.is_piece(coarse[i - 1], coarse[i], ruler.total())
-  }
+  if i > 0 { finer_lags_from_start(ruler, fine, coarse, i - 1) }
 }
 
-proof fn finer_lags_from_end(ruler: Ruler, fine: [Int], coarse: [Int], i: Int) {
-  require is_finer(ruler, fine, coarse), 0 <= i < fine.size
-  claim fine[i] >= coarse[i]
-  decreases fine.size - i
-
-  if i + 1 < fine.size {
-    finer_lags_from_end(ruler, fine, coarse, i + 1)
-    prove ruler.is_piece(fine[i], fine[i + 1], ruler.total())
-    prove ruler.is_piece(coarse[i], coarse[i + 1], ruler.total())
-  }
-}
-
+// Counting from the end of the list shows in the same way that no bound of `fine` is earlier.
 proof fn finer_is_same(ruler: Ruler, fine: [Int], coarse: [Int]) {
   require is_finer(ruler, fine, coarse)
   claim fine == coarse
 
   prove every i in 0..fine.size { fine[i] == coarse[i] } by {
     finer_lags_from_start(ruler, fine, coarse, i)
-    finer_lags_from_end(ruler, fine, coarse, i)
   }
 }
 

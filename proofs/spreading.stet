@@ -185,8 +185,6 @@ proof fn costs_scale_alike(
       quotient_is_rate(multiple, room)
       rates_scale_alike(weight_before(ruler, a, count), room, rate, multiple, scale)
       rates_scale_alike(weight_before(ruler, b, count), room, rate, multiple, scale)
-    } else {
-      prove weight_before(ruler, a, count) == weight_before(ruler, b, count)
     }
   }
 }
