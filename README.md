@@ -125,20 +125,45 @@ passes, however many pieces you ask for. In test/large.stet, it takes from 0.05 
 million items. Both use linear memory. `weightless_with_previous` adds two linear passes, with or
 without rooms, however many items are weightless.
 
-With unequal rooms, they grow like this at worst:
+With unequal rooms, `fewest_pieces` needs linear memory, and its time may grow with items × rooms,
+counting no more rooms than items. That matters for a long calendar that doesn't repeat: a million
+items take 0.15 seconds with a week of rooms, and 50 with ten years of them. So give a repeating
+pattern just once.
 
-| Call | Time | Memory | Measured with a week of rooms |
-|-|-|-|-|
-| `fewest_pieces` | items × rooms, counting no more rooms than items | items + rooms | 0.02 seconds for 100,000 items |
-| `split` | items × pieces, to fill in a table, and again, but much faster, for each load that it tries | up to 8 bytes × items × pieces, for the table | 0.01 to 2.3 seconds, and under 50 MB, for 10,000 items in 365 pieces |
+With unequal rooms, `split` searches for the lowest load, and then fills in a table. That has a row
+for each cut, with a cell for each place from the earliest where the cut could fall under that load
+to the latest, leaving out banned places. So what it costs depends on how free the cuts are. These
+have a week of rooms, and weights that run from 1 to 29 and start again:
 
-- `split` usually tries some dozens of loads, and never more than 64 for each different room.
-- Its table only covers the places where each cut could fall. That's small when the pieces are all
-  nearly full, and largest when one piece's load is far above the rest.
-- Its exact sums are about as wide as the rooms' least common multiple, so many large rooms that
-  share no factors make each step slower.
-- Give a repeating pattern just once. Written out as 100,000 rooms, the same week takes
-  `fewest_pieces` 17 seconds for 100,000 items.
+| The cuts | Items | Pieces | Time | Memory |
+|-|-|-|-|-|
+| Are all required | 1,000,000 | 100,000 | 0.02 seconds | 35 MB |
+| Leave nearly every item alone | 100,000 | 99,990 | 0.3 seconds | 30 MB |
+| Make the fewest pieces for a limit of 1 | 300,000 | 108,619 | 0.1 seconds | 30 MB |
+| Can fall nearly anywhere, as the last item weighs 10,000,000 | 100,000 | 3,650 | 90 seconds | 3.2 GB |
+
+- If your count and places leave only one cutting, there's no search and no table. Time and memory
+  are then linear, whatever the rooms.
+- Where the cuts really can fall in many places, time and memory may grow with items × pieces.
+- The search usually tries some dozens of loads, in whatever order you list the rooms, and never
+  more than 64 for each different room. Each usually takes a few passes over the pieces, though at
+  worst it too grows with items × pieces.
+- The table's exact sums are about as wide as the least common multiple of the rooms, counting only
+  pieces that can move. So many large rooms that share few factors make each cell slower. The
+  100,000 items in 99,990 pieces take 4 seconds with 4,000 such rooms, and a minute with 99,990.
+
+Besides your own lists, `split` with unequal rooms needs at most about the sum of these:
+
+| For each | Bytes |
+|-|-|
+| Item | 64 |
+| Piece, including the result | 128 |
+| Room | 8 |
+| Cell of the table, of which there are up to items × pieces | 8 |
+| Cell of the longest row, of which there are up to one for each item, to hold the exact sums | 200, and 40 more for each different room |
+
+So a million items in 4 pieces with rooms 1, 2 may need 370 MB, if one item is so heavy that the
+other cuts can fall anywhere. Such a program took 306 MB, against 68 MB without rooms.
 
 ## What's proved
 An *allowed* cutting makes every required cut and no banned one, and has no empty piece. The rules
@@ -178,7 +203,8 @@ for `split` hold with `weightless_with_previous` on or off.
   `fewest_pieces`, but rejected for `split`. There, write `must only panic explicitly`, and put
   `claim never panics` on the function that calls it.
 - **Time and memory.** Nothing is proved of how long a call takes, or that memory doesn't run out.
-  With unequal rooms and tens of thousands of pieces, `split` can take minutes, or many gigabytes.
+  With unequal rooms and thousands of cuts that can each fall in many places, `split` can take
+  minutes, or many gigabytes.
 
 ## What's only tested
 - That a weight function is called once for each item, in order, and that one which keeps state gets
@@ -189,9 +215,12 @@ for `split` hold with `weightless_with_previous` on or off.
 - That with the option off, a weightless item beside a cut opens the next piece, as it always has.
   Only the example above is tested.
 - The wording of the messages.
-- The speed, which test/large.stet, test/weeks.stet and test/weightless.stet print. The only limits
-  are loose ones: 20 seconds for a call in test/weeks.stet, and with the option on, 5 seconds more
-  than three times as long as with it off.
+- That with unequal rooms and the option off, a tie goes to the cutting whose cuts are all earliest.
+- The speed, which the scripts in test/ print. The only limits are loose ones: 20 seconds for a call
+  in test/weeks.stet, and with the option on, 5 seconds more than three times as long as with it off.
+- That lists whose cuts have few places to go take under 5 seconds and 200 MB with unequal rooms.
+  test/easy.stet has fixed cases, and test/drawn.stet draws others of each kind.
+- The figures for memory, on two lists in test/memory.stet.
 
 The tests also compare `split` with every cutting of up to 9 items, and with a textbook table for up
 to 200, both with small weights and with totals near the largest Int. With rooms, the table goes up

@@ -22,7 +22,7 @@ fn Call.split_once(self, label: Str, is_on: Bool) -> List<balanced.Piece<Int>> {
 }
 
 // Returns the processor time so far, which a busy machine changes little, and the peak memory.
-fn usage() -> (Duration, Int) {
+pub fn usage() -> (Duration, Int) {
   :ok(user, system, bytes) = Process.resource_usage() else panic("can't measure this process")
   (Duration.from_ms((user + system) / 1000), bytes / 1_000_000)
 }
