@@ -21,19 +21,21 @@ pub fn latest_cutting(track: Track, limits: [Int], ceilings: [Int]) -> List<Int>
     every other: List<Int> { not fits(track.ruler, limits, other) }
   }
 
-  var bounds = copy ceilings, is_forward = true, depth = 1
-  loop {
-    decreases max(limits.size - depth, 0)
+  var bounds = copy ceilings
+  for round in 0..63 {
+    // A sweep that may go back over all the pieces always settles them, so the rounds never run
+    // out.
+    invariant round <= 57
 
+    (is_forward, depth) = (round % 2 == 0, 1 << round)
     match sweep(track, limits, edit bounds, is_forward, depth) {
       :settled => return bounds
       :impossible => return none
-      :unsettled => {
-        is_forward = not is_forward
-        depth *= 2
-      }
+      :unsettled => {}
     }
   }
+
+  never
 }
 
 // Mends the pieces one after another. If that spoils one that was done, it goes back to that, but
