@@ -209,3 +209,19 @@ test "a weight function may keep state, and its one answer for each item is what
 
   expect count == 2 and weighed == [5, 6, 7, 8]
 }
+
+test "with no rooms, ties between equal items leave the larger pieces last" {
+  expect cut(List.filled(7, 1), 3).map(piece => piece.size) == [2, 2, 3]
+  expect cut(List.filled(10, 1), 4).map(piece => piece.size) == [2, 2, 3, 3]
+}
+
+test "the first bad place is named, and the required ones come before the banned" {
+  expect cut([1, 1, 1], 2, required: [1], banned: [1, 9]) fails :required_and_banned(1)
+  expect cut([1, 1, 1], 2, required: [1], banned: [9, 1]) fails :place_outside_list(9)
+  expect cut([1, 1, 1], 2, required: [1, 8], banned: [1, 9]) fails :place_outside_list(8)
+}
+
+test "the first bad weight is named, whether it's negative or makes the total too large" {
+  expect cut([Int.max_value(), 1, -1], 1) fails :total_too_large(1)
+  expect cut([-1, Int.max_value(), 1], 1) fails :negative_weight(0, -1)
+}

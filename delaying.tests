@@ -147,3 +147,25 @@ test "the option does the same for longer lists" (seed: u64) {
   expect_only_weightless_move(given, [])
   expect_only_weightless_move(given, random_rooms(seed))
 }
+
+test "with the option off, several in a row open the next piece, with or without rooms" {
+  rooms: List<Int> = each([], [2, 2, 3])
+  expect split([7, 0, 0, 7, 0, 0, 0, 7], 3, n => n, rooms: rooms).map(piece => copy piece.items)
+    == [[7], [0, 0, 7], [0, 0, 0, 7]]
+}
+
+test "if all are weightless, the spare items go last, or first with the option on" {
+  (weights, rooms) = ([0, 0, 0, 0, 0], [1, 2])
+  expect split(weights, 3, n => n, [], [], rooms).map(piece => copy piece.items)
+    == [[0], [0], [0, 0, 0]]
+  expect split(weights, 3, n => n, [], [], rooms, true).map(piece => copy piece.items)
+    == [[0, 0, 0], [0], [0]]
+}
+
+test "the option works with rooms and demands together" {
+  (weights, rooms) = ([6, 0, 0, 3, 0, 9, 0, 4], [1, 2])
+  expect split(weights, 4, n => n, [5], [3], rooms).map(piece => copy piece.items)
+    == [[6], [0, 0, 3], [0], [9, 0, 4]]
+  expect split(weights, 4, n => n, [5], [3], rooms, true).map(piece => copy piece.items)
+    == [[6, 0], [0, 3], [0], [9, 0, 4]]
+}

@@ -96,3 +96,8 @@ test "longer lists agree with a search that skips no place" (seed: u64) {
     }
   }
 }
+
+test "a ban can keep a stretch from the only room that would hold it" {
+  expect fewest([9, 1, 9], 1, [10, 1]) == 3
+  expect fewest([9, 1, 9], 1, [10, 1], banned: [1]) fails :stretch_never_fits(2, 3, 9)
+}

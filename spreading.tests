@@ -170,3 +170,8 @@ test "cutting into the fewest pieces keeps the limit" (seed: u64, extra: u8) {
     expect weight <= limit * room_at(rooms, i)
   }
 }
+
+test "a place at either end may be both required and banned" {
+  pieces = balanced.split([4, 8, 7, 8, 9], 3, n => n, [0, 5], [0, 5], [1, 2])
+  expect pieces.map(piece => copy piece.items) == [[4], [8, 7, 8], [9]]
+}
