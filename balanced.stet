@@ -13,15 +13,15 @@ must terminate
 must be proved
 
 import ./costs { same_run, squared, squares, squares_to, total_at, weight_before }
-import ./delaying { alike_is_as_good, delay_cuts, is_latest_like, weigh_alike }
+import ./delaying { delay_cuts, have_same_totals, is_latest_like, same_totals_are_as_good }
 import ./lowering { keeps }
 import ./packing { is_heavy_stretch }
 import ./problem
-import ./reaching { is_route, is_unreached_stretch, limit_of, turn_of }
+import ./reaching { is_route, is_unreached_stretch, limit_of, phase_of }
 import ./rooms { Load, Room, Rooms }
 import ./ruler { Ruler }
-import ./splitting { is_evenest }
-import ./spreading { is_evenest_in, is_lowest_in, scaled_to }
+import ./splitting { is_evenest_without_rooms }
+import ./spreading { is_evenest_in_rooms, is_lowest_in, scaled_to }
 import ./terms {
   are_valid_rooms, is_allowed, is_allowed_so_far, is_at_most, is_stretch, is_valid_input, is_within,
   keeps_load, names_bad_input, names_bad_room, names_heavy_stretch, names_impossible_count,
@@ -158,21 +158,27 @@ pub fn split<T>(
 
   ruler = Ruler.new(items.map(weight_of), required, banned)
   proof ruler_always_agrees(ruler, weights, required, banned)
-  turns = Rooms.new(rooms)
-  proof equal_rooms_agree(turns, rooms, count)
-  best = spreading.spread(ruler, turns, count)
+  checked_rooms = Rooms.new(rooms)
+  proof equal_rooms_agree(checked_rooms, rooms, count)
+  best = spreading.spread(ruler, checked_rooms, count)
   spec found = best
   bounds = if weightless_with_previous { delay_cuts(ruler, best) } else { best }
-  proof alike_is_as_good(ruler, turns.first(count), room_product(turns.cycle, count), found, bounds)
+  proof same_totals_are_as_good(
+    ruler,
+    checked_rooms.first(count),
+    room_product(checked_rooms.cycle, count),
+    found,
+    bounds,
+  )
   spans = splitting.spans_of(ruler, bounds)
   pieces = List.filled_by(spans.size, i => {
-    (span, room) = (spans[i], turns.of(i))
+    (span, room) = (spans[i], checked_rooms.of(i))
     Piece { start: span.start, items: items[span.start..span.end], weight: span.weight, room }
   })
 
   proof pieces_agree(ruler, bounds, pieces, weights, required, banned)
-  proof pieces_are_lowest(ruler, turns, bounds, pieces, weights, required, banned, rooms)
-  proof pieces_are_evenest(ruler, turns, bounds, pieces, weights, required, banned, rooms)
+  proof pieces_are_lowest(ruler, checked_rooms, bounds, pieces, weights, required, banned, rooms)
+  proof pieces_are_evenest(ruler, checked_rooms, bounds, pieces, weights, required, banned, rooms)
   proof evenest_pieces_are_fair(ruler, bounds, pieces, weights, required, banned)
   proof latest_pieces_are_late(ruler, found, bounds, pieces, weights, required, banned)
   proof squares_agree(ruler, weights, required, banned)
@@ -224,11 +230,11 @@ pub fn fewest_pieces<T>(
   }
 
   ruler = Ruler.new(items.map(weight_of), required, banned)
-  turns = Rooms.new(rooms)
+  checked_rooms = Rooms.new(rooms)
   load = Load { weight: limit, room: 1 }
-  limits = load.limits_for(turns.cycle)
-  proof routes_agree(ruler, turns, load, limits, weights, required, banned, rooms)
-  proof stretches_agree(ruler, turns, load, limits, weights, required, banned, rooms)
+  limits = load.limits_for(checked_rooms.cycle)
+  proof routes_agree(ruler, checked_rooms, load, limits, weights, required, banned, rooms)
+  proof stretches_agree(ruler, checked_rooms, load, limits, weights, required, banned, rooms)
   reaching.fewest_pieces(ruler, limits)
 }
 

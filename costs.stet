@@ -63,7 +63,7 @@ pub proof fn same_run(ruler: Ruler, a: [Int], a_from: Int, b: [Int], b_from: Int
 }
 
 // No cutting into as many pieces that keeps the limit is more even.
-pub spec fn is_most_even(ruler: Ruler, limit: Int, bounds: [Int]) -> Bool {
+pub spec fn is_evenest_under_limit(ruler: Ruler, limit: Int, bounds: [Int]) -> Bool {
   every other: List<Int> {
     if ruler.is_cutting(other, limit) and other.size == bounds.size {
       squares(ruler, bounds) <= squares(ruler, other)

@@ -3,8 +3,8 @@ import ./costs { squares_to, total_at, weight_before }
 import ./fitting { is_no_later }
 import ./rooms { Room }
 import ./ruler { Ruler }
-import ./splitting { is_evenest }
-import ./spreading { is_evenest_in, is_lightest, is_lowest_in, scaled_to }
+import ./splitting { is_evenest_without_rooms }
+import ./spreading { is_evenest_in_rooms, is_lightest, is_lowest_in, scaled_to }
 
 part proofs/delaying
 
@@ -12,7 +12,7 @@ part proofs/delaying
 // once, however many cuts there are in one run of weightless items.
 pub fn delay_cuts(ruler: Ruler, bounds: [Int]) -> List<Int> {
   proved require ruler.is_cutting(bounds, ruler.total())
-  claim ruler.is_cutting(result, ruler.total()) and weigh_alike(ruler, bounds, result)
+  claim ruler.is_cutting(result, ruler.total()) and have_same_totals(ruler, bounds, result)
   claim is_latest_like(ruler, bounds, result)
 
   stop_at_required(ruler, latest_bounds(ruler, bounds))
@@ -23,14 +23,14 @@ pub fn delay_cuts(ruler: Ruler, bounds: [Int]) -> List<Int> {
 fn latest_bounds(ruler: Ruler, bounds: [Int]) -> List<Int> {
   proved require ruler.is_cutting(bounds, ruler.total())
   claim are_open(ruler, result)
-  claim weigh_alike(ruler, bounds, result) and is_latest_like(ruler, bounds, result)
+  claim have_same_totals(ruler, bounds, result) and is_latest_like(ruler, bounds, result)
 
   var latest = copy bounds
   for i in reverse 1..bounds.size - 1 {
     // No bound has moved earlier, so the search below stops at bounds[i] if not before.
-    invariant weigh_alike(ruler, bounds, latest) and is_no_later(bounds, latest)
+    invariant have_same_totals(ruler, bounds, latest) and is_no_later(bounds, latest)
     invariant every other: List<Int> {
-      if ruler.is_cutting(other, ruler.total()) and weigh_alike(ruler, bounds, other) {
+      if ruler.is_cutting(other, ruler.total()) and have_same_totals(ruler, bounds, other) {
         every j in i..bounds.size { other[j] <= latest[j] }
       }
     }
@@ -78,8 +78,8 @@ fn stop_at_required(ruler: Ruler, latest: [Int]) -> List<Int> {
   bounds
 }
 
-// The two have as much weight before each bound, so their pieces weigh the same.
-pub spec fn weigh_alike(ruler: Ruler, bounds: [Int], other: [Int]) -> Bool {
+// The two have the same running total at each bound, so their pieces weigh the same.
+pub spec fn have_same_totals(ruler: Ruler, bounds: [Int], other: [Int]) -> Bool {
   other.size == bounds.size
     and every i in 0..bounds.size { total_at(ruler, other[i]) == total_at(ruler, bounds[i]) }
 }
@@ -87,7 +87,7 @@ pub spec fn weigh_alike(ruler: Ruler, bounds: [Int], other: [Int]) -> Bool {
 // No cutting whose pieces weigh the same as those of `bounds` has a later bound than `latest` has.
 pub spec fn is_latest_like(ruler: Ruler, bounds: [Int], latest: [Int]) -> Bool {
   every other: List<Int> {
-    if ruler.is_cutting(other, ruler.total()) and weigh_alike(ruler, bounds, other) {
+    if ruler.is_cutting(other, ruler.total()) and have_same_totals(ruler, bounds, other) {
       is_no_later(other, latest)
     }
   }

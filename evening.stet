@@ -5,7 +5,7 @@
 // piece, and looks for the price at which the cheapest cutting has the right count (Lagrangian
 // relaxation). That's exact here, because each further piece saves no more than the one before it.
 import ./costs {
-  cost, is_cheapest, is_most_even, squared, squares, squares_add_up, squares_to, total_at,
+  cost, is_cheapest, is_evenest_under_limit, squared, squares, squares_add_up, squares_to, total_at,
 }
 import ./packing { skips_only_banned }
 import ./pricing { cheapest_cutting, square }
@@ -26,9 +26,9 @@ pub fn even_out(
   proved require ruler.is_cutting(packed, limit) and ruler.is_cutting(finest, limit)
   proved require packed.size - 1 <= count <= finest.size - 1 and skips_only_banned(ruler, finest)
   claim ruler.is_cutting(result, limit) and result.size - 1 == count
-  claim is_most_even(ruler, limit, result)
+  claim is_evenest_under_limit(ruler, limit, result)
 
-  proof finest_is_most_even(ruler, limit, finest)
+  proof finest_is_evenest(ruler, limit, finest)
   if finest.size - 1 == count { return finest }
 
   // No piece saves as much as the first price, so the first pass replaces `packed`. From then on,
@@ -71,7 +71,7 @@ pub fn even_out(
     proof saving_is_between(ruler, limit, few, many, low, high)
     if not (low <= saving < high) {
       spliced = splice(ruler, limit, few, many, count)
-      proof splice_is_most_even(ruler, limit, high, few, many, spliced)
+      proof splice_is_evenest(ruler, limit, high, few, many, spliced)
       return spliced
     }
 

@@ -16,9 +16,9 @@ type Outcome = settled | unsettled | impossible
 pub fn latest_cutting(track: Track, limits: [Int], ceilings: [Int]) -> List<Int>? {
   proved require track.ruler.has_no_bans() and are_ceilings(track.ruler, limits, ceilings)
   claim if result is some(bounds) {
-    fits(track.ruler, limits, bounds) and are_ceilings(track.ruler, limits, bounds)
+    keeps_limits(track.ruler, limits, bounds) and are_ceilings(track.ruler, limits, bounds)
   } else {
-    every other: List<Int> { not fits(track.ruler, limits, other) }
+    every other: List<Int> { not keeps_limits(track.ruler, limits, other) }
   }
 
   var bounds = copy ceilings
@@ -50,9 +50,9 @@ fn sweep(
   proved require track.ruler.has_no_bans() and are_ceilings(track.ruler, limits, bounds)
   claim are_ceilings(track.ruler, limits, bounds)
   claim match result {
-    :settled => fits(track.ruler, limits, bounds)
+    :settled => keeps_limits(track.ruler, limits, bounds)
     :unsettled => depth < limits.size
-    :impossible => every other: List<Int> { not fits(track.ruler, limits, other) }
+    :impossible => every other: List<Int> { not keeps_limits(track.ruler, limits, other) }
   }
 
   var done = 0, furthest = 0, is_settled = true
@@ -126,8 +126,8 @@ fn latest_piece(track: Track, limit: Int, last_start: Int, last_end: Int) -> (In
 // from the other end of the list, that's the latest.
 pub fn earliest_cutting(ruler: Ruler, limits: [Int]) -> List<Int> {
   proved require ruler.has_no_bans() and limits.size >= 1
-  proved require any bounds: List<Int> { fits(ruler, limits, bounds) }
-  claim fits(ruler, limits, result) and are_floors(ruler, limits, result)
+  proved require any bounds: List<Int> { keeps_limits(ruler, limits, bounds) }
+  claim keeps_limits(ruler, limits, result) and are_floors(ruler, limits, result)
 
   (mirror, reversed) = (ruler.mirrored(), limits.reversed())
   ceilings = loosest_ceilings(mirror, limits.size)
@@ -148,7 +148,7 @@ pub fn loosest_ceilings(ruler: Ruler, count: Size) -> List<Int> {
 }
 
 // Whether the bounds are those of a cutting in which each piece keeps its own limit.
-pub spec fn fits(ruler: Ruler, limits: [Int], bounds: [Int]) -> Bool {
+pub spec fn keeps_limits(ruler: Ruler, limits: [Int], bounds: [Int]) -> Bool {
   bounds.size == limits.size + 1
     and bounds[0] == 0
     and bounds[limits.size] == ruler.end()
@@ -165,7 +165,7 @@ pub spec fn are_ceilings(ruler: Ruler, limits: [Int], ceilings: [Int]) -> Bool {
     and ceilings[limits.size] == ruler.end()
     and (every ceiling in ceilings { 0 <= ceiling <= ruler.end() })
     and every other: List<Int> {
-      if fits(ruler, limits, other) { is_no_later(other, ceilings) }
+      if keeps_limits(ruler, limits, other) { is_no_later(other, ceilings) }
     }
 }
 
@@ -173,6 +173,6 @@ pub spec fn are_floors(ruler: Ruler, limits: [Int], floors: [Int]) -> Bool {
   floors.size == limits.size + 1
     and (every floor in floors { 0 <= floor <= ruler.end() })
     and every other: List<Int> {
-      if fits(ruler, limits, other) { is_no_later(floors, other) }
+      if keeps_limits(ruler, limits, other) { is_no_later(floors, other) }
     }
 }

@@ -1,7 +1,7 @@
 // Finds the lowest possible highest load, when each piece has its own room.
 import random
 import ./costs { weight_before }
-import ./fitting { are_ceilings, fits, is_no_later, latest_cutting, loosest_ceilings }
+import ./fitting { are_ceilings, is_no_later, keeps_limits, latest_cutting, loosest_ceilings }
 import ./rooms { Load, Room }
 import ./ruler { Ruler }
 import ./terms { is_at_most }

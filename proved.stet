@@ -1,12 +1,12 @@
 // This file is only here for its proofs. A generic function's claims are proved for the item types
 // and weight functions that the package gives it, so this gives it numbers and texts, and weighs
-// them on a scale that could say anything.
+// them by a port that could say anything.
 import ./balanced { Piece, are_pieces_of, fewest_pieces, split }
 import ./terms { are_valid_rooms, is_allowed, is_valid_input, keeps_load, room_of }
 
 // Nothing provides this port, so a proof knows only that the same item always weighs the same. That
 // makes it stand for every weight function that has no effects.
-pub port Scale {
+pub port Weigher {
   weigh_number(number: Int) pure -> Int
   weigh_text(text: Str) pure -> Int
 }
@@ -19,7 +19,7 @@ pub fn split_numbers(
   rooms: [Int],
   weightless_with_previous: Bool,
 ) -> List<Piece<Int>> {
-  split(numbers, count, Scale.weigh_number, required, banned, rooms, weightless_with_previous)
+  split(numbers, count, Weigher.weigh_number, required, banned, rooms, weightless_with_previous)
 }
 
 pub fn split_texts(
@@ -33,7 +33,7 @@ pub fn split_texts(
   split(
     texts,
     count,
-    text => Scale.weigh_text(text),
+    text => Weigher.weigh_text(text),
     required,
     banned,
     rooms,
@@ -48,7 +48,7 @@ pub fn count_texts(
   banned: [Int],
   rooms: [Int],
 ) -> Size {
-  fewest_pieces(texts, limit, text => Scale.weigh_text(text), required, banned, rooms)
+  fewest_pieces(texts, limit, text => Weigher.weigh_text(text), required, banned, rooms)
 }
 
 // The two calls agree: splitting into the fewest pieces for a limit succeeds, and keeps that limit.
@@ -60,7 +60,7 @@ pub fn split_under(
   rooms: [Int],
   weightless_with_previous: Bool,
 ) -> List<Piece<Int>>? {
-  spec weights = numbers.map(Scale.weigh_number)
+  spec weights = numbers.map(Weigher.weigh_number)
 
   claim succeeds
     and if result is some(pieces) {
@@ -77,11 +77,11 @@ pub fn split_under(
     }
   }
 
-  count = fewest_pieces(numbers, limit, Scale.weigh_number, required, banned, rooms) catch _ {
+  count = fewest_pieces(numbers, limit, Weigher.weigh_number, required, banned, rooms) catch _ {
     return none
   }
 
-  split(numbers, count, Scale.weigh_number, required, banned, rooms, weightless_with_previous)
+  split(numbers, count, Weigher.weigh_number, required, banned, rooms, weightless_with_previous)
 }
 
 // Returns the pieces with `weightless_with_previous` off, and then on.
@@ -92,7 +92,7 @@ pub fn split_both_ways(
   banned: [Int],
   rooms: [Int],
 ) -> (List<Piece<Int>>, List<Piece<Int>>) {
-  spec weights = numbers.map(Scale.weigh_number)
+  spec weights = numbers.map(Weigher.weigh_number)
 
   // The option changes no piece's weight or room.
   claim if succeeds {
@@ -104,8 +104,8 @@ pub fn split_both_ways(
   // With no weightless items, it changes nothing.
   claim if succeeds and not weights.has(0) { identical(result.0, result.1) }
 
-  off = split(numbers, count, Scale.weigh_number, required, banned, rooms, false)
-  on = split(numbers, count, Scale.weigh_number, required, banned, rooms, true)
+  off = split(numbers, count, Weigher.weigh_number, required, banned, rooms, false)
+  on = split(numbers, count, Weigher.weigh_number, required, banned, rooms, true)
   proof if not weights.has(0) { weights_fix_pieces(off, on, numbers, weights) }
   (off, on)
 }

@@ -30,10 +30,10 @@ pub fn fewest_pieces(ruler: Ruler, limits: [Int]) -> Size fails Problem {
   // This also refuses the first stretch that's too heavy for every room.
   packed = pack(ruler, highest)
   if limits.all(own => own == highest) { return packed.size - 1 }
-  fewest_in_turn(Track.new(ruler), limits)
+  fewest_in_cycle(Track.new(ruler), limits)
 }
 
-fn fewest_in_turn(track: Track, limits: [Int]) -> Size fails Problem {
+fn fewest_in_cycle(track: Track, limits: [Int]) -> Size fails Problem {
   require limits.size >= 1
   claim if succeeds { is_fewest(track.ruler, limits, result) }
   claim if fails problem { is_unreached_stretch(track.ruler, limits, problem) }
@@ -41,22 +41,23 @@ fn fewest_in_turn(track: Track, limits: [Int]) -> Size fails Problem {
   ruler = track.ruler
   if ruler.end() == 0 { return 0 }
 
-  // For each turn, `frontiers` has the furthest that a piece has ended in that turn. A place short
-  // of it that's reached in a later round was reached then too, so it's only visited once a turn.
+  // A piece's phase is the index of its limit. For each phase, `frontiers` has the furthest that a
+  // piece in it has ended. A place short of that which is reached in a later round was reached then
+  // too, so it's only visited once in each phase.
   var frontiers = List.filled(limits.size, 0)
   var reached: List<Int> = [0], furthest = 0
   for count in 0..ruler.end() {
     invariant frontiers.size == limits.size and 0 <= furthest < ruler.end()
 
-    // `reached` has every place that this many pieces reach for the first time in their turn.
+    // `reached` has every place that this many pieces reach for the first time in their phase.
     invariant is_round(ruler, limits, count, reached)
 
     // This many pieces, or fewer, get no further.
     invariant stays_within(ruler, limits, count, furthest)
 
-    turn = count % limits.size
+    phase = count % limits.size
     spec starts = reached
-    reached = next_places(track, reached, limits[turn], frontiers[turn])
+    reached = next_places(track, reached, limits[phase], frontiers[phase])
     proof next_round(ruler, limits, count, frontiers, starts, reached)
     if reached.last() is some(last) {
       if last == ruler.end() {
@@ -64,7 +65,7 @@ fn fewest_in_turn(track: Track, limits: [Int]) -> Size fails Problem {
         return count + 1
       }
 
-      frontiers[turn] = last
+      frontiers[phase] = last
       furthest = max(furthest, last)
     }
   }
@@ -105,11 +106,13 @@ fn next_places(track: Track, starts: [Int], limit: Int, frontier: Int) -> List<I
   ends
 }
 
-pub spec fn turn_of(limits: [Int], piece: Int) -> Int {
+pub spec fn phase_of(limits: [Int], piece: Int) -> Int {
   if limits.is_empty() or piece < 0 { 0 } else { piece % limits.size }
 }
 
-pub spec fn limit_of(limits: [Int], piece: Int) -> Int { limits.get(turn_of(limits, piece)) else 0 }
+pub spec fn limit_of(limits: [Int], piece: Int) -> Int {
+  limits.get(phase_of(limits, piece)) else 0
+}
 
 // Whether the bounds run from 0 to `end`, by allowed pieces that keep their limits in turn.
 pub spec fn is_route(ruler: Ruler, limits: [Int], bounds: [Int], end: Int) -> Bool {

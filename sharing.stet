@@ -8,7 +8,7 @@ import ./bidding {
   Bid, Choice, Queue, are_shortened, charge, cost_at, is_bid, is_rest_of, loses_nothing, offers,
 }
 import ./costs { total_at, weight_before }
-import ./fitting { are_ceilings, are_floors, fits }
+import ./fitting { are_ceilings, are_floors, keeps_limits }
 import ./rates { Rates }
 import ./ruler { Ruler }
 
@@ -30,12 +30,12 @@ pub fn share_out(
   latest: [Int],
 ) -> List<Int> {
   // As both are cuttings, no row begins or ends further out than its bound can really fall.
-  proved require fits(ruler, limits, earliest) and are_floors(ruler, limits, earliest)
-  proved require fits(ruler, limits, latest) and are_ceilings(ruler, limits, latest)
+  proved require keeps_limits(ruler, limits, earliest) and are_floors(ruler, limits, earliest)
+  proved require keeps_limits(ruler, limits, latest) and are_ceilings(ruler, limits, latest)
   proved require rates.rooms.size == limits.size
-  claim fits(ruler, limits, result)
+  claim keeps_limits(ruler, limits, result)
   claim every other: List<Int> {
-    if fits(ruler, limits, other) {
+    if keeps_limits(ruler, limits, other) {
       cost_to(ruler, rates, result, limits.size) <= cost_to(ruler, rates, other, limits.size)
     }
   }
@@ -109,7 +109,7 @@ fn trace_back(ruler: Ruler, limits: [Int], rates: Rates, trails: [Trail]) -> Lis
   spec cost = trail_cost(ruler, limits, rates, trails, ruler.end())
 
   proved require trails.size == limits.size and cost is not none
-  claim fits(ruler, limits, result) and cost == cost_to(ruler, rates, result, limits.size)
+  claim keeps_limits(ruler, limits, result) and cost == cost_to(ruler, rates, result, limits.size)
 
   var bounds = List<Int>.filled(trails.size + 1, ruler.end())
   for i in reverse 0..trails.size {

@@ -24,7 +24,7 @@ pub fn best_cutting(ruler: Ruler, count: Int) -> List<Int> fails Problem {
     }
   }
 
-  claim if succeeds { is_evenest(ruler, result) }
+  claim if succeeds { is_evenest_without_rooms(ruler, result) }
   claim if fails problem { is_count_out_of_reach(ruler, problem, count) }
 
   finest = finest_for(ruler, count)
@@ -43,7 +43,7 @@ fn finest_for(ruler: Ruler, count: Int) -> List<Int> fails Problem {
   }
 
   claim if succeeds {
-    can_fit(ruler, count, ruler.total()) and count <= result.size - 1
+    can_cut_into(ruler, count, ruler.total()) and count <= result.size - 1
   }
 
   claim if fails problem { is_count_out_of_reach(ruler, problem, count) }
@@ -106,28 +106,29 @@ pub fn spans_of(ruler: Ruler, bounds: [Int]) -> List<Span> {
 
 // Returns the lowest limit that `count` pieces or fewer can keep, by binary search.
 fn lightest_limit(ruler: Ruler, count: Int) -> Int {
-  proved require can_fit(ruler, count, ruler.total())
-  claim 0 <= result <= ruler.total() and can_fit(ruler, count, result)
-  claim result == 0 or not can_fit(ruler, count, result - 1)
+  proved require can_cut_into(ruler, count, ruler.total())
+  claim 0 <= result <= ruler.total() and can_cut_into(ruler, count, result)
+  claim result == 0 or not can_cut_into(ruler, count, result - 1)
 
   var low = 0, high = ruler.total()
   while low < high {
     middle = low + (high - low) / 2
-    if fits(ruler, count, middle) { high = middle } else { low = middle + 1 }
+    if packs_into(ruler, count, middle) { high = middle } else { low = middle + 1 }
   }
 
   high
 }
 
-fn fits(ruler: Ruler, count: Int, limit: Int) -> Bool {
-  claim result == can_fit(ruler, count, limit)
+// Whether `count` pieces or fewer can keep the limit.
+fn packs_into(ruler: Ruler, count: Int, limit: Int) -> Bool {
+  claim result == can_cut_into(ruler, count, limit)
 
   // Packing only fails when one stretch is over the limit.
   packed = pack(ruler, limit) catch _ { return false }
   packed.size - 1 <= count
 }
 
-spec fn can_fit(ruler: Ruler, count: Int, limit: Int) -> Bool {
+spec fn can_cut_into(ruler: Ruler, count: Int, limit: Int) -> Bool {
   any bounds: List<Int> { ruler.is_cutting(bounds, limit) and bounds.size - 1 <= count }
 }
 
@@ -139,7 +140,7 @@ pub spec fn is_unrivaled(ruler: Ruler, bounds: [Int]) -> Bool {
 
 // A cutting into as many pieces is no more even, unless it has a piece that's heavier than them
 // all.
-pub spec fn is_evenest(ruler: Ruler, bounds: [Int]) -> Bool {
+pub spec fn is_evenest_without_rooms(ruler: Ruler, bounds: [Int]) -> Bool {
   every other: List<Int> {
     every i in 1..bounds.size {
       weight = total_at(ruler, bounds[i]) - total_at(ruler, bounds[i - 1])

@@ -8,7 +8,9 @@ import ./rates { Rates, divides, divides_product, is_rate, quotient_is_rate }
 import ./rooms { Load, Room, Rooms }
 import ./ruler { Ruler }
 import ./sharing { cost_to, share_out }
-import ./splitting { any_cutting, best_cutting, is_count_out_of_reach, is_evenest, is_only_cutting }
+import ./splitting {
+  any_cutting, best_cutting, is_count_out_of_reach, is_evenest_without_rooms, is_only_cutting,
+}
 import ./terms { is_at_most, room_of, room_product, scaled_square }
 import ./track { Track }
 
@@ -24,11 +26,11 @@ pub fn spread(ruler: Ruler, rooms: Rooms, count: Int) -> List<Int> fails Problem
   }
 
   claim if succeeds {
-    is_lowest_in(ruler, given, result) and is_evenest_in(ruler, given, scale, result)
+    is_lowest_in(ruler, given, result) and is_evenest_in_rooms(ruler, given, scale, result)
   }
 
   claim if succeeds and rooms.are_equal_for(count) {
-    is_lightest(ruler, result) and is_evenest(ruler, result)
+    is_lightest(ruler, result) and is_evenest_without_rooms(ruler, result)
   }
 
   claim if fails problem { is_count_out_of_reach(ruler, problem, count) }
@@ -93,7 +95,7 @@ spec fn is_best_in(ruler: Ruler, rooms: [Room], bounds: [Int]) -> Bool {
   bounds.size - 1 == rooms.size
     and ruler.is_cutting(bounds, ruler.total())
     and is_lowest_in(ruler, rooms, bounds)
-    and every scale: Scale { is_evenest_at(ruler, rooms, scale, bounds) }
+    and every scale: WideInt { is_evenest_if_common_multiple(ruler, rooms, scale, bounds) }
 }
 
 // It keeps any limit on the weight that a cutting into as many pieces keeps.
@@ -121,7 +123,7 @@ pub spec fn is_lowest_in(ruler: Ruler, rooms: [Room], bounds: [Int]) -> Bool {
 }
 
 // A cutting into these rooms is no more even, unless it has a load that's higher than them all.
-pub spec fn is_evenest_in(ruler: Ruler, rooms: [Room], scale: Int, bounds: [Int]) -> Bool {
+pub spec fn is_evenest_in_rooms(ruler: Ruler, rooms: [Room], scale: Int, bounds: [Int]) -> Bool {
   every other: List<Int> {
     every i in 1..rooms.size + 1 {
       if keeps(ruler, rooms, other, weight_before(ruler, bounds, i), rooms[i - 1]) {

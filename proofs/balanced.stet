@@ -107,7 +107,7 @@ proof fn pieces_are_fair<T>(
   banned: [Int],
 ) {
   require ruler.describes(weights, required, banned), ruler.is_cutting(bounds, ruler.total())
-  require lie_between(ruler, bounds, pieces), is_evenest(ruler, bounds)
+  require lie_between(ruler, bounds, pieces), is_evenest_without_rooms(ruler, bounds)
   claim is_each_cut_fair(pieces, weights, required, banned)
 
   prove every i in 1..pieces.size {
@@ -138,7 +138,7 @@ proof fn ruler_weighs(
 
 // Moving the cut to a fairer place would give a cutting that's no heavier, and more even.
 proof fn cut_should_stay(ruler: Ruler, bounds: [Int], i: Int, place: Int) {
-  require ruler.is_cutting(bounds, ruler.total()), is_evenest(ruler, bounds)
+  require ruler.is_cutting(bounds, ruler.total()), is_evenest_without_rooms(ruler, bounds)
   require 1 <= i < bounds.size - 1, bounds[i - 1] < place < bounds[i + 1]
   require ruler.marks[bounds[i]] != :required, ruler.marks[place] != :banned
   claim heavier_side(ruler, bounds[i - 1], place, bounds[i + 1])
@@ -197,7 +197,7 @@ proof fn latest_pieces_are_late<T>(
   banned: [Int],
 ) {
   require ruler.describes(weights, required, banned), ruler.is_cutting(bounds, ruler.total())
-  require lie_between(ruler, bounds, pieces), weigh_alike(ruler, best, bounds)
+  require lie_between(ruler, bounds, pieces), have_same_totals(ruler, best, bounds)
   claim if is_latest_like(ruler, best, bounds) {
     is_each_cut_late(pieces, weights, required, banned)
   } by {
@@ -216,7 +216,7 @@ proof fn latest_pieces_are_late<T>(
 // Otherwise, moving the cut would give a later cutting with the same weights.
 proof fn cut_would_pass_weight(ruler: Ruler, best: [Int], bounds: [Int], i: Int, place: Int) {
   require ruler.is_cutting(bounds, ruler.total())
-  require weigh_alike(ruler, best, bounds), is_latest_like(ruler, best, bounds)
+  require have_same_totals(ruler, best, bounds), is_latest_like(ruler, best, bounds)
   require 1 <= i < bounds.size - 1, bounds[i] < place < bounds[i + 1]
   require ruler.marks[bounds[i]] != :required, ruler.marks[place] != :banned
   claim total_at(ruler, place) > total_at(ruler, bounds[i])

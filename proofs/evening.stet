@@ -25,7 +25,7 @@ proof fn finest_stays_below(ruler: Ruler, limit: Int, finest: [Int], other: [Int
   }
 }
 
-proof fn finest_is_most_even(ruler: Ruler, limit: Int, finest: [Int]) {
+proof fn finest_is_evenest(ruler: Ruler, limit: Int, finest: [Int]) {
   require ruler.is_cutting(finest, limit), skips_only_banned(ruler, finest)
   claim every other: List<Int> {
     if ruler.is_cutting(other, limit) { squares(ruler, finest) <= squares(ruler, other) }
@@ -55,7 +55,7 @@ proof fn saving_is_between(ruler: Ruler, limit: Int, few: [Int], many: [Int], lo
   claim if saving_of(ruler, few, many) == high { cost(ruler, high, many) == cost(ruler, high, few) }
 
   if low == 0 {
-    finest_is_most_even(ruler, limit, many)
+    finest_is_evenest(ruler, limit, many)
   } else {
     fewer_pieces_cost_more(ruler, limit, low - 1, few, many)
   }
@@ -71,7 +71,7 @@ spec fn saving_of(ruler: Ruler, few: [Int], many: [Int]) -> Int {
 }
 
 // If two cuttings both cost the least, then so do the two that trade their parts.
-proof fn splice_is_most_even(
+proof fn splice_is_evenest(
   ruler: Ruler,
   limit: Int,
   price: Int,
@@ -81,5 +81,5 @@ proof fn splice_is_most_even(
 ) {
   require is_cheapest(ruler, limit, price, few), cost(ruler, price, many) == cost(ruler, price, few)
   require any rest: List<Int> { are_traded(ruler, limit, few, many, spliced, rest) }
-  claim is_most_even(ruler, limit, spliced)
+  claim is_evenest_under_limit(ruler, limit, spliced)
 }

@@ -3,7 +3,7 @@ part of fitting
 proof fn piece_is_under_ceilings(ruler: Ruler, limits: [Int], ceilings: [Int], i: Int) {
   require are_ceilings(ruler, limits, ceilings), 0 <= i < limits.size
   claim every other: List<Int> {
-    if fits(ruler, limits, other) {
+    if keeps_limits(ruler, limits, other) {
       other[i] <= ceilings[i]
         and other[i + 1] <= ceilings[i + 1]
         and ruler.is_piece(other[i], other[i + 1], limits[i])
@@ -42,16 +42,16 @@ proof fn cutting_mirrors(
   bounds: [Int],
   other: [Int],
 ) {
-  require are_mirrored(ruler, mirror, limits, reversed), fits(ruler, limits, bounds)
+  require are_mirrored(ruler, mirror, limits, reversed), keeps_limits(ruler, limits, bounds)
   require is_mirror(ruler.end(), bounds, other)
-  claim fits(mirror, reversed, other) and every bound in other { 0 <= bound <= ruler.end() }
+  claim keeps_limits(mirror, reversed, other) and every bound in other { 0 <= bound <= ruler.end() }
 }
 
 proof fn cuttings_mirror(ruler: Ruler, mirror: Ruler, limits: [Int], reversed: [Int]) {
   require are_mirrored(ruler, mirror, limits, reversed)
   claim every bounds: List<Int> {
-    if fits(ruler, limits, bounds) {
-      any other: List<Int> { fits(mirror, reversed, other) }
+    if keeps_limits(ruler, limits, bounds) {
+      any other: List<Int> { keeps_limits(mirror, reversed, other) }
     }
   } by {
     cutting_mirrors(ruler, mirror, limits, reversed, bounds, mirror_of(ruler.end(), bounds))
@@ -67,11 +67,11 @@ proof fn latest_mirrors_earliest(
   earliest: [Int],
 ) {
   require are_mirrored(ruler, mirror, limits, reversed), is_mirror(ruler.end(), latest, earliest)
-  require fits(mirror, reversed, latest), are_ceilings(mirror, reversed, latest)
-  claim fits(ruler, limits, earliest) and are_floors(ruler, limits, earliest)
+  require keeps_limits(mirror, reversed, latest), are_ceilings(mirror, reversed, latest)
+  claim keeps_limits(ruler, limits, earliest) and are_floors(ruler, limits, earliest)
 
   prove every other: List<Int> {
-    if fits(ruler, limits, other) { is_no_later(earliest, other) }
+    if keeps_limits(ruler, limits, other) { is_no_later(earliest, other) }
   } by {
     seen = mirror_of(ruler.end(), other)
     cutting_mirrors(ruler, mirror, limits, reversed, other, seen)

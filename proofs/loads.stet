@@ -9,13 +9,13 @@ spec fn are_first(given: [Room], rooms: [Int]) -> Bool {
   every i, room in given { room == room_of(rooms, i) }
 }
 
-proof fn rooms_agree(turns: Rooms, rooms: [Int], count: Int) {
-  require turns.describes(rooms)
-  claim are_first(turns.first(count), rooms)
-  claim room_product(turns.cycle, count) == room_product(rooms, count)
+proof fn rooms_agree(checked_rooms: Rooms, rooms: [Int], count: Int) {
+  require checked_rooms.describes(rooms)
+  claim are_first(checked_rooms.first(count), rooms)
+  claim room_product(checked_rooms.cycle, count) == room_product(rooms, count)
   decreases count
 
-  if count > 0 { rooms_agree(turns, rooms, count - 1) }
+  if count > 0 { rooms_agree(checked_rooms, rooms, count - 1) }
 }
 
 proof fn loads_agree(
@@ -37,7 +37,7 @@ proof fn loads_agree(
 
 proof fn pieces_are_lowest<T>(
   ruler: Ruler,
-  turns: Rooms,
+  checked_rooms: Rooms,
   bounds: [Int],
   pieces: [Piece<T>],
   weights: [Int],
@@ -45,9 +45,9 @@ proof fn pieces_are_lowest<T>(
   banned: [Int],
   rooms: [Int],
 ) {
-  spec given = turns.first(pieces.size)
+  spec given = checked_rooms.first(pieces.size)
 
-  require ruler.describes(weights, required, banned), turns.describes(rooms)
+  require ruler.describes(weights, required, banned), checked_rooms.describes(rooms)
   require lie_between(ruler, bounds, pieces),
     have_rooms(pieces, rooms),
     is_lowest_in(ruler, given, bounds)
@@ -64,7 +64,7 @@ proof fn pieces_are_lowest<T>(
       }
     }
   } by {
-    rooms_agree(turns, rooms, pieces.size)
+    rooms_agree(checked_rooms, rooms, pieces.size)
     loads_agree(ruler, given, other, weights, required, banned, rooms, limit, per)
     prove keeps(ruler, given, bounds, limit, per)
     prove every i, piece in pieces { is_at_most(piece.weight, piece.room, limit, per) } by {
@@ -116,7 +116,7 @@ proof fn pieces_have_scaled_sum<T>(
 
 proof fn pieces_are_evenest<T>(
   ruler: Ruler,
-  turns: Rooms,
+  checked_rooms: Rooms,
   bounds: [Int],
   pieces: [Piece<T>],
   weights: [Int],
@@ -125,12 +125,12 @@ proof fn pieces_are_evenest<T>(
   rooms: [Int],
 ) {
   spec count = pieces.size
-  spec given = turns.first(count)
+  spec given = checked_rooms.first(count)
   spec scale = room_product(rooms, count)
 
-  require ruler.describes(weights, required, banned), turns.describes(rooms)
+  require ruler.describes(weights, required, banned), checked_rooms.describes(rooms)
   require lie_between(ruler, bounds, pieces), have_rooms(pieces, rooms)
-  require is_evenest_in(ruler, given, room_product(turns.cycle, count), bounds)
+  require is_evenest_in_rooms(ruler, given, room_product(checked_rooms.cycle, count), bounds)
 
   claim every other: List<Int> {
     every i, top in pieces {
@@ -142,7 +142,7 @@ proof fn pieces_are_evenest<T>(
       }
     }
   } by {
-    rooms_agree(turns, rooms, count)
+    rooms_agree(checked_rooms, rooms, count)
     loads_agree(ruler, given, other, weights, required, banned, rooms, top.weight, top.room)
     prove keeps(ruler, given, other, weight_before(ruler, bounds, i + 1), given[i])
     scaled_sums_agree(ruler, given, other, weights, required, banned, rooms, scale, count)
@@ -150,9 +150,9 @@ proof fn pieces_are_evenest<T>(
   }
 }
 
-proof fn equal_rooms_agree(turns: Rooms, rooms: [Int], count: Int) {
-  require turns.describes(rooms), Int.min_value() <= count <= Int.max_value()
-  claim if every room in rooms { room == rooms[0] } { turns.are_equal_for(count) }
+proof fn equal_rooms_agree(checked_rooms: Rooms, rooms: [Int], count: Int) {
+  require checked_rooms.describes(rooms), Int.min_value() <= count <= Int.max_value()
+  claim if every room in rooms { room == rooms[0] } { checked_rooms.are_equal_for(count) }
 }
 
 // Only equal rooms promise the cutting that's evenest by weight alone.
@@ -166,7 +166,9 @@ proof fn evenest_pieces_are_fair<T>(
 ) {
   require ruler.describes(weights, required, banned), ruler.is_cutting(bounds, ruler.total())
   require lie_between(ruler, bounds, pieces)
-  claim if is_evenest(ruler, bounds) { is_each_cut_fair(pieces, weights, required, banned) } by {
+  claim if is_evenest_without_rooms(ruler, bounds) {
+    is_each_cut_fair(pieces, weights, required, banned)
+  } by {
     pieces_are_fair(ruler, bounds, pieces, weights, required, banned)
   }
 }

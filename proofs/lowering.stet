@@ -14,7 +14,7 @@ spec fn is_settled(ruler: Ruler, rooms: [Room], best: Load, room: Int) -> Bool {
 pub proof fn limits_agree(ruler: Ruler, rooms: [Room], load: Load, limits: [Int]) {
   require load.are_limits(limits, rooms)
   claim every bounds: List<Int> {
-    fits(ruler, limits, bounds) == keeps(ruler, rooms, bounds, load.weight, load.room)
+    keeps_limits(ruler, limits, bounds) == keeps(ruler, rooms, bounds, load.weight, load.room)
   }
 }
 

@@ -61,7 +61,7 @@ proof fn merged_cutting_agrees(
 ) {
   require is_merged(ruler, places, merged), are_same_cuts(places, inner, outer), inner.size >= 1
   claim merged.is_cutting(inner, merged.total()) == ruler.is_cutting(outer, ruler.total())
-  claim weigh_the_same(ruler, merged, inner, outer)
+  claim merging_keeps_weights(ruler, merged, inner, outer)
 
   prove every i in 1..inner.size {
     merged.is_piece(inner[i - 1], inner[i], merged.total())
@@ -71,7 +71,8 @@ proof fn merged_cutting_agrees(
   }
 }
 
-spec fn weigh_the_same(ruler: Ruler, merged: Ruler, inner: [Int], outer: [Int]) -> Bool {
+// Each piece weighs as much on the merged ruler as on the whole one.
+spec fn merging_keeps_weights(ruler: Ruler, merged: Ruler, inner: [Int], outer: [Int]) -> Bool {
   inner.size == outer.size and every i in 1..inner.size {
     weight_before(merged, inner, i) == weight_before(ruler, outer, i)
   }
@@ -86,7 +87,7 @@ proof fn same_weights_scale_alike(
   outer: [Int],
   count: Int,
 ) {
-  require weigh_the_same(ruler, merged, inner, outer), 0 <= count < inner.size
+  require merging_keeps_weights(ruler, merged, inner, outer), 0 <= count < inner.size
   claim scaled_to(merged, rooms, scale, inner, count)
     == scaled_to(ruler, rooms, scale, outer, count)
   decreases count
@@ -137,7 +138,7 @@ proof fn merging_keeps_best(
     prove keeps(merged, rooms, inner, limit, per)
   }
 
-  prove every scale: Scale { is_evenest_at(ruler, rooms, scale, bounds) } by {
+  prove every scale: WideInt { is_evenest_if_common_multiple(ruler, rooms, scale, bounds) } by {
     if is_common_multiple(rooms, scale.value) {
       merging_keeps_evenest(ruler, places, merged, rooms, scale.value, best, bounds)
     }
@@ -153,9 +154,9 @@ proof fn merging_keeps_evenest(
   best: [Int],
   bounds: [Int],
 ) {
-  require is_merged(ruler, places, merged), weigh_the_same(ruler, merged, best, bounds)
-  require best.size == rooms.size + 1, is_evenest_in(merged, rooms, scale, best)
-  claim is_evenest_in(ruler, rooms, scale, bounds)
+  require is_merged(ruler, places, merged), merging_keeps_weights(ruler, merged, best, bounds)
+  require best.size == rooms.size + 1, is_evenest_in_rooms(merged, rooms, scale, best)
+  claim is_evenest_in_rooms(ruler, rooms, scale, bounds)
 
   same_weights_scale_alike(ruler, merged, rooms, scale, best, bounds, rooms.size)
   prove every other: List<Int> {

@@ -1,4 +1,4 @@
-// Why the search misses nothing, though it only visits a place once in each turn.
+// Why the search misses nothing, though it only visits a place once in each phase.
 part of reaching
 
 proof fn routes_keep_highest(ruler: Ruler, limits: [Int], highest: Int) {
@@ -83,17 +83,17 @@ spec fn last_start(ruler: Ruler, limits: [Int], count: Int, place: Int, below: I
   last_start(ruler, limits, count, place, start)
 }
 
-proof fn turns_move_together(limits: [Int], a: Int, b: Int) {
+proof fn phases_move_together(limits: [Int], a: Int, b: Int) {
   require limits.size >= 1, a >= 0, b >= 0
-  claim (turn_of(limits, a) == turn_of(limits, b))
-    == (turn_of(limits, a + 1) == turn_of(limits, b + 1))
+  claim (phase_of(limits, a) == phase_of(limits, b))
+    == (phase_of(limits, a + 1) == phase_of(limits, b + 1))
 }
 
-// If fewer pieces get at least as far, and end in the same turn, then they can reach this place
+// If fewer pieces get at least as far, and end in the same phase, then they can reach this place
 // too. Followed back, the two routes cross, and there the shorter one can change over to the
 // longer.
 proof fn routes_cross(ruler: Ruler, limits: [Int], few: Int, far: Int, many: Int, place: Int) {
-  require limits.size >= 1, 0 <= few <= many, turn_of(limits, few) == turn_of(limits, many)
+  require limits.size >= 1, 0 <= few <= many, phase_of(limits, few) == phase_of(limits, many)
   require reaches(ruler, limits, few, far), reaches(ruler, limits, many, place), place <= far
   claim reaches(ruler, limits, few, place)
   decreases few
@@ -107,10 +107,10 @@ proof fn routes_cross(ruler: Ruler, limits: [Int], few: Int, far: Int, many: Int
   }
 }
 
-// Fewer pieces reach the place, and leave off in the same turn.
+// Fewer pieces reach the place, and leave off in the same phase.
 spec fn was_reached(ruler: Ruler, limits: [Int], count: Int, place: Int) -> Bool {
   any few in 0..count {
-    turn_of(limits, few) == turn_of(limits, count) and reaches(ruler, limits, few, place)
+    phase_of(limits, few) == phase_of(limits, count) and reaches(ruler, limits, few, place)
   }
 }
 
@@ -126,9 +126,9 @@ spec fn is_round(ruler: Ruler, limits: [Int], count: Int, places: [Int]) -> Bool
 }
 
 spec fn are_frontiers(ruler: Ruler, limits: [Int], count: Int, frontiers: [Int]) -> Bool {
-  every turn, frontier in frontiers {
+  every phase, frontier in frontiers {
     frontier == 0 or any piece in 0..count {
-      turn_of(limits, piece) == turn and reaches(ruler, limits, piece + 1, frontier)
+      phase_of(limits, piece) == phase and reaches(ruler, limits, piece + 1, frontier)
     }
   }
 }
@@ -149,12 +149,12 @@ proof fn next_round(
     starts,
     starts.size,
     limit_of(limits, count),
-    frontiers[turn_of(limits, count)],
+    frontiers[phase_of(limits, count)],
     ends,
   )
   claim is_round(ruler, limits, count + 1, ends)
 
-  frontier = frontiers[turn_of(limits, count)]
+  frontier = frontiers[phase_of(limits, count)]
   prove every place in 0..ruler.totals.size {
     if reaches(ruler, limits, count + 1, place) {
       ends.has(place) or was_reached(ruler, limits, count + 1, place)
@@ -178,13 +178,14 @@ proof fn short_of_frontier_is_old(
 ) {
   require limits.size >= 1, reaches(ruler, limits, count + 1, place), place <= frontier
   require any piece in 0..count {
-    turn_of(limits, piece) == turn_of(limits, count) and reaches(ruler, limits, piece + 1, frontier)
+    phase_of(limits, piece) == phase_of(limits, count)
+      and reaches(ruler, limits, piece + 1, frontier)
   }
 
   claim was_reached(ruler, limits, count + 1, place)
 
   prove every piece in 0..count {
-    if turn_of(limits, piece) == turn_of(limits, count)
+    if phase_of(limits, piece) == phase_of(limits, count)
         and reaches(ruler, limits, piece + 1, frontier) {
       was_reached(ruler, limits, count + 1, place)
     }
@@ -199,11 +200,11 @@ proof fn old_start_has_old_end(ruler: Ruler, limits: [Int], count: Int, start: I
   claim was_reached(ruler, limits, count + 1, end)
 
   prove every few in 0..count {
-    if turn_of(limits, few) == turn_of(limits, count) and reaches(ruler, limits, few, start) {
+    if phase_of(limits, few) == phase_of(limits, count) and reaches(ruler, limits, few, start) {
       was_reached(ruler, limits, count + 1, end)
     }
   } by {
-    turns_move_together(limits, few, count)
+    phases_move_together(limits, few, count)
   }
 }
 

@@ -3,7 +3,7 @@ part of balanced
 
 proof fn route_agrees(
   ruler: Ruler,
-  turns: Rooms,
+  checked_rooms: Rooms,
   load: Load,
   limits: [Int],
   weights: [Int],
@@ -14,7 +14,7 @@ proof fn route_agrees(
   end: Int,
 ) {
   require ruler.describes(weights, required, banned)
-  require turns.describes(rooms), load.are_limits(limits, turns.cycle)
+  require checked_rooms.describes(rooms), load.are_limits(limits, checked_rooms.cycle)
   claim is_route(ruler, limits, bounds, end)
     == (is_allowed_so_far(bounds, weights.size, required, banned)
       and keeps_load(bounds, weights, rooms, load.weight, load.room)
@@ -35,7 +35,7 @@ proof fn route_agrees(
 
 proof fn routes_agree(
   ruler: Ruler,
-  turns: Rooms,
+  checked_rooms: Rooms,
   load: Load,
   limits: [Int],
   weights: [Int],
@@ -44,7 +44,7 @@ proof fn routes_agree(
   rooms: [Int],
 ) {
   require ruler.describes(weights, required, banned)
-  require turns.describes(rooms), load.are_limits(limits, turns.cycle)
+  require checked_rooms.describes(rooms), load.are_limits(limits, checked_rooms.cycle)
   claim every bounds: List<Int> {
     every end: Int {
       if is_route(ruler, limits, bounds, end) {
@@ -53,7 +53,7 @@ proof fn routes_agree(
       }
     }
   } by {
-    route_agrees(ruler, turns, load, limits, weights, required, banned, rooms, bounds, end)
+    route_agrees(ruler, checked_rooms, load, limits, weights, required, banned, rooms, bounds, end)
   }
 
   claim every bounds: List<Int> {
@@ -64,7 +64,7 @@ proof fn routes_agree(
   } by {
     route_agrees(
       ruler,
-      turns,
+      checked_rooms,
       load,
       limits,
       weights,
@@ -79,7 +79,7 @@ proof fn routes_agree(
 
 proof fn stretches_agree(
   ruler: Ruler,
-  turns: Rooms,
+  checked_rooms: Rooms,
   load: Load,
   limits: [Int],
   weights: [Int],
@@ -88,7 +88,9 @@ proof fn stretches_agree(
   rooms: [Int],
 ) {
   require ruler.describes(weights, required, banned)
-  require turns.describes(rooms), load.are_limits(limits, turns.cycle), load.room == 1
+  require checked_rooms.describes(rooms),
+    load.are_limits(limits, checked_rooms.cycle),
+    load.room == 1
   claim every why: Problem {
     if every limit in limits { is_heavy_stretch(ruler, why, limit) } {
       names_heavy_stretch(why, weights, banned, rooms, load.weight)
@@ -96,7 +98,9 @@ proof fn stretches_agree(
   } by {
     prove is_heavy_stretch(ruler, why, limits[0])
     if why is :stretch_too_heavy(start, end, weight) {
-      prove every i, room in turns.cycle { not is_at_most(weight, room, load.weight, load.room) }
+      prove every i, room in checked_rooms.cycle {
+        not is_at_most(weight, room, load.weight, load.room)
+      }
     }
   }
 
@@ -105,6 +109,6 @@ proof fn stretches_agree(
       names_unreached_stretch(why, weights, required, banned, rooms, load.weight)
     }
   } by {
-    routes_agree(ruler, turns, load, limits, weights, required, banned, rooms)
+    routes_agree(ruler, checked_rooms, load, limits, weights, required, banned, rooms)
   }
 }

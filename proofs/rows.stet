@@ -147,7 +147,7 @@ proof fn start_joins(ruler: Ruler, step: Step, before: [Bid], after: [Bid], plac
 // The row has every cutting's bound after `count` pieces, at no more than that cutting's cost.
 spec fn is_least(ruler: Ruler, limits: [Int], rates: Rates, row: Row, count: Int) -> Bool {
   0 <= count <= limits.size and row.is_cuttable(ruler) and every other: List<Int> {
-    if fits(ruler, limits, other) {
+    if keeps_limits(ruler, limits, other) {
       row.has(other[count]) and row.cost(other[count]) <= cost_to(ruler, rates, other, count)
     }
   }

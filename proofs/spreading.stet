@@ -1,14 +1,22 @@
 part of spreading
 
-spec data Scale { value: Int }
+// `every scale: Int` would only cover 64 bits, and a common multiple of the rooms can be wider. An
+// Int in a `spec data` has no limit.
+spec data WideInt { value: Int }
 
 spec fn is_common_multiple(rooms: [Room], scale: Int) -> Bool {
   scale >= 1 and every room in rooms { divides(room, scale) }
 }
 
 // Any common multiple of the rooms serves to compare cuttings.
-spec fn is_evenest_at(ruler: Ruler, rooms: [Room], scale: Scale, bounds: [Int]) -> Bool {
-  not is_common_multiple(rooms, scale.value) or is_evenest_in(ruler, rooms, scale.value, bounds)
+spec fn is_evenest_if_common_multiple(
+  ruler: Ruler,
+  rooms: [Room],
+  scale: WideInt,
+  bounds: [Int],
+) -> Bool {
+  not is_common_multiple(rooms, scale.value)
+    or is_evenest_in_rooms(ruler, rooms, scale.value, bounds)
 }
 
 proof fn rooms_divide_product(rooms: Rooms, count: Int) {
@@ -90,8 +98,8 @@ proof fn equal_rooms_keep_evenness(
   bounds: [Int],
 ) {
   require scale >= 1, bounds.size == rooms.size + 1, every own in rooms { own == room }
-  require is_evenest(ruler, bounds)
-  claim is_evenest_in(ruler, rooms, scale, bounds)
+  require is_evenest_without_rooms(ruler, bounds)
+  claim is_evenest_in_rooms(ruler, rooms, scale, bounds)
 
   count = rooms.size
   prove every other: List<Int> {
@@ -200,7 +208,7 @@ proof fn cheapest_is_evenest(ruler: Ruler, rooms: [Room], load: Load, rates: Rat
     }
   }
 
-  claim every scale: Scale { is_evenest_at(ruler, rooms, scale, bounds) } by {
+  claim every scale: WideInt { is_evenest_if_common_multiple(ruler, rooms, scale, bounds) } by {
     prove every other: List<Int> {
       every i in 1..count + 1 {
         if is_common_multiple(rooms, scale.value)
