@@ -12,7 +12,7 @@ must not panic
 must terminate
 must be proved
 
-import ./costs { same_run, squared, squares, squares_to, total_at, weight_before }
+import ./costs { piece_weight, same_run, squared, squares, squares_to, total_at }
 import ./delaying { delay_cuts, have_same_totals, is_latest_like, same_totals_are_as_good }
 import ./lowering { keeps }
 import ./packing { is_heavy_stretch }
@@ -143,7 +143,7 @@ pub fn split<T>(
   claim if succeeds {
     plain = Ruler.new(weights, required, banned)
     chosen = spreading.spread(plain, Rooms.new(rooms), count)
-    every i, piece in result { piece.weight == weight_before(plain, chosen, i + 1) }
+    every i, piece in result { piece.weight == piece_weight(plain, chosen, i + 1) }
   }
 
   claim if succeeds {

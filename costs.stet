@@ -18,16 +18,15 @@ pub spec fn squares_to(ruler: Ruler, bounds: [Int], count: Int) -> Int {
   decreases count
 
   if not (0 < count < bounds.size) { return 0 }
-  squares_to(ruler, bounds, count - 1)
-    + squared(total_at(ruler, bounds[count]) - total_at(ruler, bounds[count - 1]))
+  squares_to(ruler, bounds, count - 1) + squared(piece_weight(ruler, bounds, count))
 }
 
 pub spec fn total_at(ruler: Ruler, place: Int) -> Int {
   if 0 <= place < ruler.totals.size { ruler.totals[place] } else { 0 }
 }
 
-// The weight of the piece that ends at bounds[i].
-pub spec fn weight_before(ruler: Ruler, bounds: [Int], i: Int) -> Int {
+// The weight of the piece that ends at bounds[i], so the first piece is number 1.
+pub spec fn piece_weight(ruler: Ruler, bounds: [Int], i: Int) -> Int {
   if 0 < i < bounds.size { total_at(ruler, bounds[i]) - total_at(ruler, bounds[i - 1]) } else { 0 }
 }
 

@@ -1,5 +1,5 @@
 // Moves cuts later, past weightless items, so that those close a piece rather than open the next.
-import ./costs { squares_to, total_at, weight_before }
+import ./costs { piece_weight, squares_to, total_at }
 import ./fitting { is_no_later }
 import ./rooms { Room }
 import ./ruler { Ruler }

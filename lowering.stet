@@ -1,6 +1,6 @@
 // Finds the lowest possible highest load, when each piece has its own room.
 import random
-import ./costs { weight_before }
+import ./costs { piece_weight }
 import ./fitting { are_ceilings, is_no_later, keeps_limits, latest_cutting, loosest_ceilings }
 import ./rooms { Load, Room }
 import ./ruler { Ruler }
@@ -96,7 +96,7 @@ pub spec fn keeps(ruler: Ruler, rooms: [Room], bounds: [Int], limit: Int, per: I
   ruler.is_cutting(bounds, ruler.total())
     and bounds.size == rooms.size + 1
     and every i in 1..bounds.size {
-      is_at_most(weight_before(ruler, bounds, i), rooms[i - 1], limit, per)
+      is_at_most(piece_weight(ruler, bounds, i), rooms[i - 1], limit, per)
     }
 }
 

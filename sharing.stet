@@ -7,7 +7,7 @@ import big { Integer }
 import ./bidding {
   Bid, Choice, Queue, are_shortened, charge, cost_at, is_bid, is_rest_of, loses_nothing, offers,
 }
-import ./costs { total_at, weight_before }
+import ./costs { piece_weight, total_at }
 import ./fitting { are_ceilings, are_floors, keeps_limits }
 import ./rates { Rates }
 import ./ruler { Ruler }
@@ -128,5 +128,5 @@ pub spec fn cost_to(ruler: Ruler, rates: Rates, bounds: [Int], count: Int) -> In
 
   if count <= 0 { return 0 }
   cost_to(ruler, rates, bounds, count - 1)
-    + charge(rates.value(count - 1), weight_before(ruler, bounds, count))
+    + charge(rates.value(count - 1), piece_weight(ruler, bounds, count))
 }

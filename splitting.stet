@@ -1,5 +1,5 @@
 // Cuts a list into a given number of pieces, with the lightest possible heaviest piece.
-import ./costs { squares, total_at }
+import ./costs { piece_weight, squares }
 import ./evening { even_out }
 import ./packing { cut_everywhere, is_finest, pack, skips_only_banned }
 import ./problem { Problem }
@@ -91,7 +91,7 @@ pub fn spans_of(ruler: Ruler, bounds: [Int]) -> List<Span> {
   claim result.size == bounds.size - 1 and every i, span in result {
     span.start == bounds[i]
       and span.end == bounds[i + 1]
-      and span.weight == total_at(ruler, span.end) - total_at(ruler, span.start)
+      and span.weight == piece_weight(ruler, bounds, i + 1)
   }
 
   var spans = List<Span>()
@@ -143,8 +143,7 @@ pub spec fn is_unrivaled(ruler: Ruler, bounds: [Int]) -> Bool {
 pub spec fn is_evenest_without_rooms(ruler: Ruler, bounds: [Int]) -> Bool {
   every other: List<Int> {
     every i in 1..bounds.size {
-      weight = total_at(ruler, bounds[i]) - total_at(ruler, bounds[i - 1])
-      if other.size == bounds.size and ruler.is_cutting(other, weight) {
+      if other.size == bounds.size and ruler.is_cutting(other, piece_weight(ruler, bounds, i)) {
         squares(ruler, bounds) <= squares(ruler, other)
       }
     }

@@ -1,5 +1,5 @@
 // Cuts a list into a given number of pieces, which take their rooms in turn.
-import ./costs { squared, squares_to, weight_before }
+import ./costs { piece_weight, squared, squares_to }
 import ./fitting { earliest_cutting, is_no_later }
 import ./lowering { cutting_keeps_higher, keeps, limits_agree, lowest_load }
 import ./packing { cut_everywhere, skips_only_banned }
@@ -126,7 +126,7 @@ pub spec fn is_lowest_in(ruler: Ruler, rooms: [Room], bounds: [Int]) -> Bool {
 pub spec fn is_evenest_in_rooms(ruler: Ruler, rooms: [Room], scale: Int, bounds: [Int]) -> Bool {
   every other: List<Int> {
     every i in 1..rooms.size + 1 {
-      if keeps(ruler, rooms, other, weight_before(ruler, bounds, i), rooms[i - 1]) {
+      if keeps(ruler, rooms, other, piece_weight(ruler, bounds, i), rooms[i - 1]) {
         scaled_to(ruler, rooms, scale, bounds, rooms.size)
           <= scaled_to(ruler, rooms, scale, other, rooms.size)
       }
@@ -140,5 +140,5 @@ pub spec fn scaled_to(ruler: Ruler, rooms: [Room], scale: Int, bounds: [Int], co
 
   if not (0 < count <= rooms.size) { return 0 }
   scaled_to(ruler, rooms, scale, bounds, count - 1)
-    + scaled_square(weight_before(ruler, bounds, count), rooms[count - 1], scale)
+    + scaled_square(piece_weight(ruler, bounds, count), rooms[count - 1], scale)
 }

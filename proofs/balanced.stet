@@ -18,8 +18,7 @@ proof fn ruler_always_agrees(ruler: Ruler, weights: [Int], required: [Int], bann
 
 spec fn lie_between<T>(ruler: Ruler, bounds: [Int], pieces: [Piece<T>]) -> Bool {
   bounds.size == pieces.size + 1 and every i, piece in pieces {
-    piece.start == bounds[i]
-      and piece.weight == total_at(ruler, bounds[i + 1]) - total_at(ruler, bounds[i])
+    piece.start == bounds[i] and piece.weight == piece_weight(ruler, bounds, i + 1)
   }
 }
 
@@ -148,17 +147,34 @@ proof fn cut_should_stay(ruler: Ruler, bounds: [Int], i: Int, place: Int) {
   if heavier_side(ruler, start, place, end) < heavier_side(ruler, start, bounds[i], end) {
     moved = bounds.with_item_at(i, place)
     top = heaviest_to(ruler, bounds, bounds.size - 1)
-    prove ruler.is_cutting(moved, total_at(ruler, bounds[top]) - total_at(ruler, bounds[top - 1]))
-    same_run(ruler, moved, 0, bounds, 0, i - 1)
-    same_run(ruler, moved, i + 1, bounds, i + 1, bounds.size - 2 - i)
-    fairer_is_more_even(
-      total_at(ruler, start),
-      total_at(ruler, place),
-      total_at(ruler, bounds[i]),
-      total_at(ruler, end),
-    )
-    prove squares(ruler, bounds) <= squares(ruler, moved)
+    prove ruler.is_cutting(moved, piece_weight(ruler, bounds, top))
+    none_is_evener(ruler, bounds, moved, top)
+    fairer_cut_is_evener(ruler, bounds, i, place)
   }
+}
+
+// This is a lemma so that the search in `cut_should_stay` is short in a user's program too.
+proof fn none_is_evener(ruler: Ruler, bounds: [Int], other: [Int], i: Int) {
+  require is_evenest_without_rooms(ruler, bounds), 1 <= i < bounds.size == other.size
+  require ruler.is_cutting(other, piece_weight(ruler, bounds, i))
+  claim squares(ruler, bounds) <= squares(ruler, other)
+}
+
+proof fn fairer_cut_is_evener(ruler: Ruler, bounds: [Int], i: Int, place: Int) {
+  require 1 <= i < bounds.size - 1
+  require heavier_side(ruler, bounds[i - 1], place, bounds[i + 1])
+    < heavier_side(ruler, bounds[i - 1], bounds[i], bounds[i + 1])
+  claim squares(ruler, bounds.with_item_at(i, place)) < squares(ruler, bounds)
+
+  moved = bounds.with_item_at(i, place)
+  same_run(ruler, moved, 0, bounds, 0, i - 1)
+  same_run(ruler, moved, i + 1, bounds, i + 1, bounds.size - 2 - i)
+  fairer_is_more_even(
+    total_at(ruler, bounds[i - 1]),
+    total_at(ruler, place),
+    total_at(ruler, bounds[i]),
+    total_at(ruler, bounds[i + 1]),
+  )
 }
 
 proof fn fairer_is_more_even(start: Int, fair: Int, unfair: Int, end: Int) {
@@ -174,16 +190,14 @@ proof fn fairer_is_more_even(start: Int, fair: Int, unfair: Int, end: Int) {
 spec fn heaviest_to(ruler: Ruler, bounds: [Int], count: Int) -> Int {
   require 1 <= count < bounds.size
   claim 1 <= result <= count and every i in 1..count + 1 {
-    total_at(ruler, bounds[i]) - total_at(ruler, bounds[i - 1])
-      <= total_at(ruler, bounds[result]) - total_at(ruler, bounds[result - 1])
+    piece_weight(ruler, bounds, i) <= piece_weight(ruler, bounds, result)
   }
 
   decreases count
 
   if count == 1 { return 1 }
   top = heaviest_to(ruler, bounds, count - 1)
-  last = total_at(ruler, bounds[count]) - total_at(ruler, bounds[count - 1])
-  if last > total_at(ruler, bounds[top]) - total_at(ruler, bounds[top - 1]) { count } else { top }
+  if piece_weight(ruler, bounds, count) > piece_weight(ruler, bounds, top) { count } else { top }
 }
 
 // Only the option promises the latest of the cuttings whose pieces weigh the same.

@@ -68,7 +68,7 @@ proof fn pieces_are_lowest<T>(
     loads_agree(ruler, given, other, weights, required, banned, rooms, limit, per)
     prove keeps(ruler, given, bounds, limit, per)
     prove every i, piece in pieces { is_at_most(piece.weight, piece.room, limit, per) } by {
-      prove is_at_most(weight_before(ruler, bounds, i + 1), given[i], limit, per)
+      prove is_at_most(piece_weight(ruler, bounds, i + 1), given[i], limit, per)
     }
   }
 }
@@ -144,7 +144,7 @@ proof fn pieces_are_evenest<T>(
   } by {
     rooms_agree(checked_rooms, rooms, count)
     loads_agree(ruler, given, other, weights, required, banned, rooms, top.weight, top.room)
-    prove keeps(ruler, given, other, weight_before(ruler, bounds, i + 1), given[i])
+    prove keeps(ruler, given, other, piece_weight(ruler, bounds, i + 1), given[i])
     scaled_sums_agree(ruler, given, other, weights, required, banned, rooms, scale, count)
     pieces_have_scaled_sum(ruler, given, bounds, pieces, scale, count)
   }

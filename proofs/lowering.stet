@@ -52,7 +52,7 @@ spec fn highest_to(ruler: Ruler, rooms: [Room], bounds: [Int], count: Int) -> In
 
   if count == 1 { return 1 }
   top = highest_to(ruler, rooms, bounds, count - 1)
-  (last, most) = (weight_before(ruler, bounds, count), weight_before(ruler, bounds, top))
+  (last, most) = (piece_weight(ruler, bounds, count), piece_weight(ruler, bounds, top))
   if is_at_most(last, rooms[count - 1], most, rooms[top - 1]) { top } else { count }
 }
 
@@ -62,9 +62,9 @@ proof fn none_is_higher(ruler: Ruler, rooms: [Room], bounds: [Int], count: Int, 
   require 1 <= i <= count <= rooms.size
 
   claim is_at_most(
-    weight_before(ruler, bounds, i),
+    piece_weight(ruler, bounds, i),
     rooms[i - 1],
-    weight_before(ruler, bounds, top),
+    piece_weight(ruler, bounds, top),
     rooms[top - 1],
   )
 
@@ -80,9 +80,9 @@ proof fn settled_is_lowest(ruler: Ruler, rooms: [Room], best: Load, other: [Int]
   claim best.is_within(load)
 
   top = highest_to(ruler, rooms, other, rooms.size)
-  (weight, room) = (weight_before(ruler, other, top), rooms[top - 1])
+  (weight, room) = (piece_weight(ruler, other, top), rooms[top - 1])
   prove every i in 1..other.size {
-    is_at_most(weight_before(ruler, other, i), rooms[i - 1], weight, room)
+    is_at_most(piece_weight(ruler, other, i), rooms[i - 1], weight, room)
   } by {
     none_is_higher(ruler, rooms, other, rooms.size, i)
   }

@@ -74,7 +74,7 @@ proof fn merged_cutting_agrees(
 // Each piece weighs as much on the merged ruler as on the whole one.
 spec fn merging_keeps_weights(ruler: Ruler, merged: Ruler, inner: [Int], outer: [Int]) -> Bool {
   inner.size == outer.size and every i in 1..inner.size {
-    weight_before(merged, inner, i) == weight_before(ruler, outer, i)
+    piece_weight(merged, inner, i) == piece_weight(ruler, outer, i)
   }
 }
 
@@ -161,7 +161,7 @@ proof fn merging_keeps_evenest(
   same_weights_scale_alike(ruler, merged, rooms, scale, best, bounds, rooms.size)
   prove every other: List<Int> {
     every i in 1..rooms.size + 1 {
-      if keeps(ruler, rooms, other, weight_before(ruler, bounds, i), rooms[i - 1]) {
+      if keeps(ruler, rooms, other, piece_weight(ruler, bounds, i), rooms[i - 1]) {
         scaled_to(ruler, rooms, scale, bounds, rooms.size)
           <= scaled_to(ruler, rooms, scale, other, rooms.size)
       }
@@ -169,7 +169,7 @@ proof fn merging_keeps_evenest(
   } by {
     inner = indexes_of(ruler, places, other, other.size)
     merged_cutting_agrees(ruler, places, merged, inner, other)
-    prove keeps(merged, rooms, inner, weight_before(merged, best, i), rooms[i - 1])
+    prove keeps(merged, rooms, inner, piece_weight(merged, best, i), rooms[i - 1])
     same_weights_scale_alike(ruler, merged, rooms, scale, inner, other, rooms.size)
   }
 }

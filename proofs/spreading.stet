@@ -104,17 +104,17 @@ proof fn equal_rooms_keep_evenness(
   count = rooms.size
   prove every other: List<Int> {
     every i in 1..count + 1 {
-      if keeps(ruler, rooms, other, weight_before(ruler, bounds, i), rooms[i - 1]) {
+      if keeps(ruler, rooms, other, piece_weight(ruler, bounds, i), rooms[i - 1]) {
         scaled_to(ruler, rooms, scale, bounds, count)
           <= scaled_to(ruler, rooms, scale, other, count)
       }
     }
   } by {
     prove every j in 1..other.size {
-      weight_before(ruler, other, j) <= weight_before(ruler, bounds, i)
+      piece_weight(ruler, other, j) <= piece_weight(ruler, bounds, i)
     }
 
-    prove ruler.is_cutting(other, weight_before(ruler, bounds, i))
+    prove ruler.is_cutting(other, piece_weight(ruler, bounds, i))
     equal_rooms_scale_squares(ruler, rooms, room, scale, bounds, count)
     equal_rooms_scale_squares(ruler, rooms, room, scale, other, count)
   }
@@ -128,7 +128,7 @@ proof fn rates_scale_alike(weight: Int, room: Int, rate: Int, multiple: Int, sca
 // Each piece has its own room's rate, or else weighs the same in both cuttings.
 spec fn is_rated(ruler: Ruler, rooms: [Room], rates: Rates, a: [Int], b: [Int]) -> Bool {
   rates.rooms.size == rooms.size and every i in 0..rooms.size {
-    rates.rooms[i] == rooms[i] or weight_before(ruler, a, i + 1) == weight_before(ruler, b, i + 1)
+    rates.rooms[i] == rooms[i] or piece_weight(ruler, a, i + 1) == piece_weight(ruler, b, i + 1)
   }
 }
 
@@ -191,8 +191,8 @@ proof fn costs_scale_alike(
     (room, rate) = (rooms[count - 1], rates.value(count - 1))
     if rates.rooms[count - 1] == room {
       quotient_is_rate(multiple, room)
-      rates_scale_alike(weight_before(ruler, a, count), room, rate, multiple, scale)
-      rates_scale_alike(weight_before(ruler, b, count), room, rate, multiple, scale)
+      rates_scale_alike(piece_weight(ruler, a, count), room, rate, multiple, scale)
+      rates_scale_alike(piece_weight(ruler, b, count), room, rate, multiple, scale)
     }
   }
 }
@@ -212,7 +212,7 @@ proof fn cheapest_is_evenest(ruler: Ruler, rooms: [Room], load: Load, rates: Rat
     prove every other: List<Int> {
       every i in 1..count + 1 {
         if is_common_multiple(rooms, scale.value)
-            and keeps(ruler, rooms, other, weight_before(ruler, bounds, i), rooms[i - 1]) {
+            and keeps(ruler, rooms, other, piece_weight(ruler, bounds, i), rooms[i - 1]) {
           scaled_to(ruler, rooms, scale.value, bounds, count)
             <= scaled_to(ruler, rooms, scale.value, other, count)
         }
