@@ -11,6 +11,7 @@ pub fn pack(ruler: Ruler, limit: Int) -> List<Int> fails Problem {
     ruler.is_cutting(result, limit) and has_fewest(ruler, result, limit)
   }
 
+  claim if succeeds and limit == ruler.total() { are_required(ruler, result) }
   claim if fails problem { is_heavy_stretch(ruler, problem, limit) }
   claim if fails {
     every other: List<Int> { not ruler.is_cutting(other, limit) }
@@ -21,6 +22,7 @@ pub fn pack(ruler: Ruler, limit: Int) -> List<Int> fails Problem {
   var latest: Size = 0  // and this is the latest place that may be cut.
   for place in 1..ruler.marks.size {
     invariant ruler.is_cutting_to(start, bounds, limit) and is_greedy(ruler, bounds, limit)
+    invariant if limit == ruler.total() { are_required(ruler, bounds) }
     invariant start <= latest < place and ruler.marks[latest] != :banned
     invariant every between in latest + 1..place { ruler.marks[between] == :banned }
     invariant start == latest
@@ -70,6 +72,12 @@ pub fn cut_everywhere(ruler: Ruler) -> List<Int> {
 
   proof every_cut_is_finest(ruler, bounds)
   bounds
+}
+
+pub spec fn are_required(ruler: Ruler, bounds: [Int]) -> Bool {
+  every bound in bounds {
+    0 <= bound < ruler.marks.size and ruler.marks[bound] == :required
+  }
 }
 
 pub spec fn skips_only_banned(ruler: Ruler, bounds: [Int]) -> Bool {

@@ -1,14 +1,17 @@
 // Cuts a list into a given number of pieces, with the lightest possible heaviest piece.
 import ./costs { piece_weight, squares }
 import ./evening { even_out }
-import ./packing { cut_everywhere, is_finest, pack, skips_only_banned }
+import ./packing { are_required, cut_everywhere, is_finest, pack, skips_only_banned }
 import ./problem { Problem }
 import ./ruler { Ruler }
-import ./splicing { splice }
+import ./splicing { counts_between_are_possible }
 
 part proofs/splitting
 
 pub data Span { start: Size, end: Size, weight: Int } where start <= end
+
+// The cutting that makes just the required cuts, and the one that makes every allowed cut.
+pub data Extremes { coarsest: List<Int>, finest: List<Int> }
 
 // Returns the bounds of the pieces.
 pub fn best_cutting(ruler: Ruler, count: Int) -> List<Int> fails Problem {
@@ -27,62 +30,34 @@ pub fn best_cutting(ruler: Ruler, count: Int) -> List<Int> fails Problem {
   claim if succeeds { is_evenest_without_rooms(ruler, result) }
   claim if fails problem { is_count_out_of_reach(ruler, problem, count) }
 
-  finest = finest_for(ruler, count)
+  Extremes { finest, .. } = extremes_for(ruler, count)
 
   // Another cut never makes a piece heavier, so what fits in fewer pieces fits in exactly `count`.
   limit = lightest_limit(ruler, count)
   even_out(ruler, limit, pack(ruler, limit), finest, count)
 }
 
-// Refuses a count that no cutting has, and otherwise returns the one that makes every allowed cut.
-fn finest_for(ruler: Ruler, count: Int) -> List<Int> fails Problem {
-  claim if succeeds {
-    ruler.is_cutting(result, ruler.total())
-      and skips_only_banned(ruler, result)
-      and is_finest(ruler, result)
-  }
-
-  claim if succeeds {
-    can_cut_into(ruler, count, ruler.total()) and count <= result.size - 1
-  }
-
+// Refuses a count that doesn't lie between the two extremes, since no cutting has it.
+pub fn extremes_for(ruler: Ruler, count: Int) -> Extremes fails Problem {
+  claim if succeeds { result.are_of(ruler) and ruler.has_cutting(count) }
+  claim if succeeds { result.coarsest.size - 1 <= count <= result.finest.size - 1 }
   claim if fails problem { is_count_out_of_reach(ruler, problem, count) }
 
-  finest = cut_everywhere(ruler)
-  least = pack(ruler, ruler.total()).size - 1
-  most = finest.size - 1
+  (coarsest, finest) = (pack(ruler, ruler.total()), cut_everywhere(ruler))
+  (least, most) = (coarsest.size - 1, finest.size - 1)
   if count < least { fail :too_few_pieces(count, least) }
   if count > most { fail :too_many_pieces(count, most) }
-  finest
+  proof extreme_is_unrivaled(ruler, coarsest)
+  proof extreme_is_unrivaled(ruler, finest)
+  proof counts_between_are_possible(ruler, coarsest, finest, count)
+  Extremes { coarsest, finest }
 }
 
-// Returns some cutting into that many pieces, however uneven.
-pub fn any_cutting(ruler: Ruler, count: Int) -> List<Int> fails Problem {
-  claim if succeeds {
-    result.size - 1 == count and ruler.is_cutting(result, ruler.total())
-  }
-
-  claim if fails problem { is_count_out_of_reach(ruler, problem, count) }
-
-  finest = finest_for(ruler, count)
-  splice(ruler, ruler.total(), pack(ruler, ruler.total()), finest, count)
-}
-
-// Whether the cutting makes just the cuts that are required, or all that are allowed. Then no other
-// has as many pieces.
-pub fn is_only_cutting(ruler: Ruler, bounds: [Int]) -> Bool {
-  proved require ruler.is_cutting(bounds, ruler.total())
-  claim if result { is_unrivaled(ruler, bounds) }
-
-  proof extremes_are_unrivaled(ruler, bounds)
-  if bounds.all(bound => ruler.marks[bound] == :required) { return true }
-  for i in 1..bounds.size {
-    invariant skips_only_banned(ruler, bounds[..i])
-
-    if ruler.marks[bounds[i - 1] + 1..bounds[i]].has(:free) { return false }
-  }
-
-  true
+// Returns the extreme that has this many pieces, if either does. No other cutting has as many.
+pub fn Extremes.only_cutting(self, count: Int) -> List<Int>? {
+  if count == @coarsest.size - 1 { return @coarsest }
+  if count == @finest.size - 1 { return @finest }
+  none
 }
 
 pub fn spans_of(ruler: Ruler, bounds: [Int]) -> List<Span> {
@@ -132,7 +107,17 @@ spec fn can_cut_into(ruler: Ruler, count: Int, limit: Int) -> Bool {
   any bounds: List<Int> { ruler.is_cutting(bounds, limit) and bounds.size - 1 <= count }
 }
 
-pub spec fn is_unrivaled(ruler: Ruler, bounds: [Int]) -> Bool {
+pub spec fn Extremes.are_of(self, ruler: Ruler) -> Bool {
+  ruler.is_cutting(@coarsest, ruler.total())
+    and ruler.is_cutting(@finest, ruler.total())
+    and skips_only_banned(ruler, @finest)
+    and is_finest(ruler, @finest)
+    and is_unrivaled(ruler, @coarsest)
+    and is_unrivaled(ruler, @finest)
+}
+
+// No other cutting has as many pieces.
+spec fn is_unrivaled(ruler: Ruler, bounds: [Int]) -> Bool {
   every other: List<Int> {
     if ruler.is_cutting(other, ruler.total()) and other.size == bounds.size { other == bounds }
   }

@@ -2,15 +2,13 @@
 import ./costs { piece_weight, squared, squares_to }
 import ./fitting { earliest_cutting, is_no_later }
 import ./lowering { cutting_keeps_higher, keeps, limits_agree, lowest_load }
-import ./packing { cut_everywhere, skips_only_banned }
+import ./packing { skips_only_banned }
 import ./problem { Problem }
 import ./rates { Rates, divides, divides_product, is_rate, quotient_is_rate }
 import ./rooms { Load, Room, Rooms }
 import ./ruler { Ruler }
 import ./sharing { cost_to, share_out }
-import ./splitting {
-  any_cutting, best_cutting, is_count_out_of_reach, is_evenest_without_rooms, is_only_cutting,
-}
+import ./splitting { best_cutting, extremes_for, is_count_out_of_reach, is_evenest_without_rooms }
 import ./terms { is_at_most, room_of, room_product, scaled_square }
 import ./track { Track }
 
@@ -46,21 +44,21 @@ pub fn spread(ruler: Ruler, rooms: Rooms, count: Int) -> List<Int> fails Problem
   }
 
   // This refuses the same counts as equal rooms do.
-  rough = any_cutting(ruler, count)
-  if is_only_cutting(ruler, rough) { return rough }
+  extremes = extremes_for(ruler, count)
+  if extremes.only_cutting(count) is some(only) { return only }
 
   own_rooms = List.filled_by(count, i => rooms.of(i))
   prove own_rooms == given
-  best_in_rooms(ruler, own_rooms)
+  best_in_rooms(ruler, extremes.finest, own_rooms)
 }
 
-// There's one room for each piece.
-fn best_in_rooms(ruler: Ruler, rooms: [Room]) -> List<Int> {
+// `places` has every place that may be cut, and there's one room for each piece.
+fn best_in_rooms(ruler: Ruler, places: [Int], rooms: [Room]) -> List<Int> {
+  proved require ruler.is_cutting(places, ruler.total()) and skips_only_banned(ruler, places)
   proved require rooms.size >= 1 and ruler.has_cutting(rooms.size)
   claim is_best_in(ruler, rooms, result)
 
   // The search and the table only see the places that may be cut, so the others cost them nothing.
-  places = cut_everywhere(ruler)
   merged = ruler.only_at(places)
   proof merging_keeps_count(ruler, places, merged, rooms.size)
   best = best_without_bans(Track.new(merged), rooms)

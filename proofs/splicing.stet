@@ -75,6 +75,20 @@ spec fn changeover(
   }
 }
 
+// A splice of the two would have that count, so the code needn't make one to know it.
+pub proof fn counts_between_are_possible(ruler: Ruler, few: [Int], many: [Int], count: Int) {
+  require ruler.is_cutting(few, ruler.total()), ruler.is_cutting(many, ruler.total())
+  require few.size - 1 <= count <= many.size - 1, many.size <= Size.max_items()
+  claim ruler.has_cutting(count)
+
+  lacking = count - (few.size - 1)
+  if lacking > 0 {
+    at = changeover(ruler, ruler.total(), few, many, lacking, 1)
+    tails_can_swap(ruler, ruler.total(), few, many, lacking, at)
+    prove ruler.is_cutting(many[..at + lacking] + few[at..], ruler.total())
+  }
+}
+
 // Each piece that a cutting has less than the cheapest one costs it at least 1 more. Otherwise,
 // moving pieces across one at a time would lead to a cutting as cheap, and with fewer pieces.
 pub proof fn fewer_pieces_cost_more(ruler: Ruler, limit: Int, price: Int, few: [Int], many: [Int]) {

@@ -1,12 +1,6 @@
 // Why a cutting with the fewest cuts, or the most, is the only one with that many.
 part of splitting
 
-spec fn are_required(ruler: Ruler, bounds: [Int]) -> Bool {
-  every bound in bounds {
-    0 <= bound < ruler.marks.size and ruler.marks[bound] == :required
-  }
-}
-
 // The two have as many pieces, and `fine` makes every allowed cut, or `coarse` only required ones.
 spec fn is_finer(ruler: Ruler, fine: [Int], coarse: [Int]) -> Bool {
   ruler.is_cutting(fine, ruler.total())
@@ -33,19 +27,18 @@ proof fn finer_is_same(ruler: Ruler, fine: [Int], coarse: [Int]) {
   }
 }
 
-proof fn extremes_are_unrivaled(ruler: Ruler, bounds: [Int]) {
+proof fn extreme_is_unrivaled(ruler: Ruler, bounds: [Int]) {
   require ruler.is_cutting(bounds, ruler.total())
-  claim if are_required(ruler, bounds) or skips_only_banned(ruler, bounds) {
-    is_unrivaled(ruler, bounds)
+  require are_required(ruler, bounds) or skips_only_banned(ruler, bounds)
+  claim is_unrivaled(ruler, bounds)
+
+  prove every other: List<Int> {
+    if ruler.is_cutting(other, ruler.total()) and other.size == bounds.size { other == bounds }
   } by {
-    prove every other: List<Int> {
-      if ruler.is_cutting(other, ruler.total()) and other.size == bounds.size { other == bounds }
-    } by {
-      if are_required(ruler, bounds) {
-        finer_is_same(ruler, other, bounds)
-      } else {
-        finer_is_same(ruler, bounds, other)
-      }
+    if are_required(ruler, bounds) {
+      finer_is_same(ruler, other, bounds)
+    } else {
+      finer_is_same(ruler, bounds, other)
     }
   }
 }
