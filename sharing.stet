@@ -15,7 +15,7 @@ import ./ruler { Ruler }
 part proofs/rows, proofs/trails
 
 // For each place from `first` on, the cheapest way to have the row's bound there, if there's any.
-type Row { first: Int, choices: List<Choice?> }
+type Row { first: Size, choices: List<Choice?> }
 
 // All that's kept of a finished row, which is where each of its pieces starts.
 type Trail { first: Int, starts: List<Size?> }
@@ -32,7 +32,7 @@ pub fn share_out(
   // As both are cuttings, no row begins or ends further out than its bound can really fall.
   proved require keeps_limits(ruler, limits, earliest) and are_floors(ruler, limits, earliest)
   proved require keeps_limits(ruler, limits, latest) and are_ceilings(ruler, limits, latest)
-  proved require rates.rooms.size == limits.size
+  proved require ruler.has_no_bans() and rates.rooms.size == limits.size
   claim keeps_limits(ruler, limits, result)
   claim every other: List<Int> {
     if keeps_limits(ruler, limits, other) {
@@ -65,7 +65,7 @@ fn next_row(ruler: Ruler, before: Row, limit: Int, rate: Integer, first: Int, la
   spec step = Step { before, limit, rate: rate.value() }
 
   proved require limit >= 0 and rate.value() >= 0 and 0 <= first <= last <= ruler.end()
-  proved require before.is_cuttable(ruler)
+  proved require ruler.has_no_bans()
   claim result.first == first and result.choices.size == last + 1 - first
   claim step.are_best(ruler, first, result.choices)
 
@@ -80,7 +80,7 @@ fn next_row(ruler: Ruler, before: Row, limit: Int, rate: Integer, first: Int, la
     queue.move_to(total)
     proof past_turns_are_no_loss(ruler, step, waiting, queue.bids.items(), place)
     if place >= first {
-      choice = if ruler.marks[place] == :banned { none } else { queue.choose(total) }
+      choice = queue.choose(total)
       proof front_is_best(ruler, step, queue.bids.items(), place, choice)
       choices.push(choice)
     }

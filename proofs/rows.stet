@@ -13,12 +13,6 @@ spec fn Row.cost(self, place: Int) -> Int {
   }
 }
 
-spec fn Row.is_cuttable(self, ruler: Ruler) -> Bool {
-  @first >= 0 and every place in 0..ruler.marks.size {
-    if @has(place) { ruler.marks[place] != :banned }
-  }
-}
-
 // The adding of one piece to the cuttings in a row.
 spec data Step { before: Row, limit: Int, rate: Int }
 
@@ -90,10 +84,8 @@ proof fn past_turns_are_no_loss(ruler: Ruler, step: Step, before: [Bid], after: 
 proof fn front_is_best(ruler: Ruler, step: Step, bids: [Bid], place: Int, choice: Choice?) {
   spec total = total_at(ruler, place)
 
-  require 0 <= place < ruler.totals.size,
-    step.is_queue(ruler, bids, place, place),
-    step.before.is_cuttable(ruler)
-  require (choice is none) == (ruler.marks[place] == :banned or bids.size == 0)
+  require 0 <= place < ruler.totals.size, step.is_queue(ruler, bids, place, place)
+  require ruler.has_no_bans(), (choice is none) == (bids.size == 0)
   require if choice is some(best) {
     total <= bids[0].until
       and best.start == bids[0].place
@@ -146,7 +138,7 @@ proof fn start_joins(ruler: Ruler, step: Step, before: [Bid], after: [Bid], plac
 
 // The row has every cutting's bound after `count` pieces, at no more than that cutting's cost.
 spec fn is_least(ruler: Ruler, limits: [Int], rates: Rates, row: Row, count: Int) -> Bool {
-  0 <= count <= limits.size and row.is_cuttable(ruler) and every other: List<Int> {
+  0 <= count <= limits.size and every other: List<Int> {
     if keeps_limits(ruler, limits, other) {
       row.has(other[count]) and row.cost(other[count]) <= cost_to(ruler, rates, other, count)
     }
