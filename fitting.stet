@@ -5,6 +5,10 @@ import ./track { Track, is_joinable }
 part proofs/fitting
 
 type Outcome = settled | unsettled | impossible
+type Direction = forward | backward
+
+// How far a sweep has got, counted in pieces from the end of the list where it began.
+type Progress { done: Int = 0, furthest: Int = 0, has_left_spoiled: Bool = false }
 
 // Returns the cutting into limits.size pieces whose bounds are all as late as they can be, or none
 // if no cutting keeps the limits. No cutting that does may have a bound past its ceiling.
@@ -21,30 +25,31 @@ pub fn latest_cutting(track: Track, limits: [Int], ceilings: [Int]) -> List<Int>
     every other: List<Int> { not keeps_limits(track.ruler, limits, other) }
   }
 
-  var bounds = copy ceilings
-  for round in 0..63 {
-    // A sweep that may go back over all the pieces always settles them, so the rounds never run
-    // out.
-    invariant round <= 57
+  var bounds = copy ceilings, direction = Direction.forward, depth = 1
+  while depth < limits.size {
+    invariant depth >= 1
+    decreases limits.size - depth
 
-    (is_forward, depth) = (round % 2 == 0, 1 << round)
-    match sweep(track, limits, edit bounds, is_forward, depth) {
+    match sweep(track, limits, edit bounds, direction, depth) {
       :settled => return bounds
       :impossible => return none
       :unsettled => {}
     }
+
+    direction = direction.reversed()
+    depth *= 2
   }
 
-  never
+  // A sweep that may step back over all the pieces never leaves them unsettled.
+  if sweep(track, limits, edit bounds, direction, depth) == :settled { bounds } else { none }
 }
 
-// Mends the pieces one after another. If that spoils one that was done, it goes back to that, but
-// never more than `depth` pieces behind the furthest that it has been.
+// Mends the pieces one after another, and steps back up to `depth` pieces for those that it spoils.
 fn sweep(
   track: Track,
   limits: [Int],
   edit bounds: List<Int>,
-  is_forward: Bool,
+  direction: Direction,
   depth: Int,
 ) -> Outcome {
   proved require track.ruler.has_no_bans() and are_ceilings(track.ruler, limits, bounds)
@@ -55,46 +60,90 @@ fn sweep(
     :impossible => every other: List<Int> { not keeps_limits(track.ruler, limits, other) }
   }
 
-  var done = 0, furthest = 0, is_settled = true
-
-  // The moves never run out. They're counted so that `stet add` can see that the loop ends.
-  var moves_left = i128(bounds.size) * track.ruler.end()
+  var progress = Progress {}
   proof sum_is_within(bounds, track.ruler.end())
-  while done < limits.size {
-    // A bound only moves back when no cutting could have it where it is.
+  for step in 0..most_steps(limits.size, track.ruler.end()) {
     invariant are_ceilings(track.ruler, limits, bounds)
-    invariant 0 <= done <= furthest <= limits.size and (is_settled or depth < limits.size)
-    invariant if is_settled {
-      every j in 0..limits.size {
-        if (if is_forward { j < done } else { j >= limits.size - done }) {
-          track.ruler.is_piece(bounds[j], bounds[j + 1], limits[j])
-        }
-      }
-    }
-
-    invariant bounds.sum() <= moves_left
-    decreases (moves_left, limits.size - done)
-
-    if moves_left < 0 { never }
-    i = if is_forward { done } else { limits.size - 1 - done }
-    proof piece_is_under_ceilings(track.ruler, limits, bounds, i)
-    (start, end) = latest_piece(track, limits[i], bounds[i], bounds[i + 1]) else return :impossible
-    if i + 1 == limits.size and end < bounds[i + 1] { return :impossible }
-
-    is_spoiling = if is_forward { start < bounds[i] } else { end < bounds[i + 1] }
-    bounds[i] = start
-    bounds[i + 1] = end
-    if is_spoiling and furthest - done < depth {
-      moves_left -= 1
-      done -= 1
+    invariant 0 <= progress.done <= progress.furthest <= limits.size
+    invariant if progress.has_left_spoiled {
+      depth < limits.size
     } else {
-      if is_spoiling { is_settled = false }
-      done += 1
-      furthest = max(furthest, done)
+      are_mended(track.ruler, limits, bounds, direction, progress.done)
     }
+
+    invariant step + steps_left(bounds, progress) < most_steps(limits.size, track.ruler.end())
+
+    if progress.done == limits.size {
+      return if progress.has_left_spoiled { :unsettled } else { :settled }
+    }
+
+    (piece, shared_bound) = direction.next_piece(progress.done, limits.size)
+    was = bounds[shared_bound]
+    if not mend(track, limits, edit bounds, piece) { return :impossible }
+    progress.step(bounds[shared_bound] < was, depth)
   }
 
-  if is_settled { :settled } else { :unsettled }
+  never
+}
+
+// No sweep takes this many steps, since it only steps back when a bound has moved back. With a
+// plain `while`, `stet add` couldn't see that, and would warn users that a sweep may never end.
+fn most_steps(count: Size, end: Size) -> i128 { (2 * i128(end) + 1) * (count + 1) }
+
+// Goes on to the next piece, or back to one that was spoiled, unless that's more than `depth`
+// behind the furthest that the sweep has been.
+fn Progress.step(edit self, has_spoiled: Bool, depth: Int) {
+  proved require 0 <= @done <= @furthest <= Size.max_items()
+
+  if has_spoiled and @furthest - @done < depth {
+    @done -= 1
+  } else {
+    if has_spoiled { @has_left_spoiled = true }
+    @done += 1
+    @furthest = max(@furthest, @done)
+  }
+}
+
+fn Direction.reversed(self) -> Direction {
+  if self == :forward { :backward } else { :forward }
+}
+
+// Returns the index of the piece that comes after `done` others, and of the bound that it shares
+// with the last of them.
+fn Direction.next_piece(self, done: Size, count: Size) -> (Int, Int) {
+  match self {
+    :forward => (done, done)
+    :backward => (count - 1 - done, count - done)
+  }
+}
+
+// Moves the piece's bounds back, just far enough for it to keep its limit. Returns false if no
+// cutting keeps the limits.
+fn mend(track: Track, limits: [Int], edit bounds: List<Int>, piece: Int) -> Bool {
+  spec before = old bounds
+
+  proved require track.ruler.has_no_bans() and are_ceilings(track.ruler, limits, bounds)
+  proved require 0 <= piece < limits.size
+
+  // A bound only moves back when no cutting could have it where it is.
+  claim are_ceilings(track.ruler, limits, bounds) and is_no_later(bounds, before)
+  claim bounds
+    == before.with_item_at(piece, bounds[piece]).with_item_at(piece + 1, bounds[piece + 1])
+  claim if result {
+    track.ruler.is_piece(bounds[piece], bounds[piece + 1], limits[piece])
+  } else {
+    every other: List<Int> { not keeps_limits(track.ruler, limits, other) }
+  }
+
+  proof piece_is_under_ceilings(track.ruler, limits, bounds, piece)
+  (start, end) =
+    latest_piece(track, limits[piece], bounds[piece], bounds[piece + 1]) else return false
+
+  // The last piece has to end where the list does.
+  if piece + 1 == limits.size and end < bounds[piece + 1] { return false }
+  bounds[piece] = start
+  bounds[piece + 1] = end
+  true
 }
 
 // Returns the latest start and end of a piece that keeps the limit, up to the ones that are given.

@@ -11,6 +11,26 @@ proof fn piece_is_under_ceilings(ruler: Ruler, limits: [Int], ceilings: [Int], i
   }
 }
 
+// The first `done` pieces that a sweep comes to all keep their limits.
+spec fn are_mended(
+  ruler: Ruler,
+  limits: [Int],
+  bounds: [Int],
+  direction: Direction,
+  done: Int,
+) -> Bool {
+  bounds.size == limits.size + 1 and every i in 0..limits.size {
+    if (if direction == :forward { i < done } else { i >= limits.size - done }) {
+      ruler.is_piece(bounds[i], bounds[i + 1], limits[i])
+    }
+  }
+}
+
+// Each time a bound moves back, the sweep may take a step back, and then another forward.
+spec fn steps_left(bounds: [Int], progress: Progress) -> Int {
+  2 * bounds.sum() + (bounds.size - 1 - progress.done)
+}
+
 proof fn sum_is_within(bounds: [Int], end: Int) {
   require every bound in bounds { 0 <= bound <= end }
   claim bounds.sum() <= bounds.size * end
