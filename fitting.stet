@@ -1,4 +1,8 @@
 // Finds where the cuts can fall, when each piece has its own limit on its weight.
+
+// balanced.stet's line covers this module, but without its own, `stet add` reports guards here.
+must not panic
+
 import ./ruler { Ruler }
 import ./track { Track, is_joinable }
 
