@@ -1,10 +1,11 @@
 // Moves cuts later, past weightless items, so that those close a piece rather than open the next.
 import ./costs { piece_weight, squares_to, total_at }
 import ./fitting { is_no_later }
-import ./rooms { Room }
+import ./rooms { Room, Rooms }
 import ./ruler { Ruler }
 import ./splitting { is_evenest_without_rooms }
-import ./spreading { is_evenest_in_rooms, is_lightest, is_lowest_in, scaled_to }
+import ./spreading { is_best_cutting, is_evenest_in_rooms, is_lightest, is_lowest_in, scaled_to }
+import ./terms { room_product }
 
 part proofs/delaying
 
@@ -13,7 +14,7 @@ part proofs/delaying
 pub fn delay_cuts(ruler: Ruler, bounds: [Int]) -> List<Int> {
   proved require ruler.is_cutting(bounds, ruler.total())
   claim ruler.is_cutting(result, ruler.total()) and have_same_totals(ruler, bounds, result)
-  claim is_latest_like(ruler, bounds, result)
+  claim is_latest_like(ruler, result, result)
 
   stop_at_required(ruler, latest_bounds(ruler, bounds))
 }

@@ -19,18 +19,7 @@ pub fn spread(ruler: Ruler, rooms: Rooms, count: Int) -> List<Int> fails Problem
   spec given = rooms.first(count)
   spec scale = room_product(rooms.cycle, count)
 
-  claim if succeeds {
-    result.size - 1 == count and ruler.is_cutting(result, ruler.total())
-  }
-
-  claim if succeeds {
-    is_lowest_in(ruler, given, result) and is_evenest_in_rooms(ruler, given, scale, result)
-  }
-
-  claim if succeeds and rooms.are_equal_for(count) {
-    is_lightest(ruler, result) and is_evenest_without_rooms(ruler, result)
-  }
-
+  claim if succeeds { is_best_cutting(ruler, rooms, count, result) }
   claim if fails problem { is_count_out_of_reach(ruler, problem, count) }
 
   proof rooms_divide_product(rooms, count)
@@ -87,6 +76,17 @@ fn best_without_bans(track: Track, rooms: [Room]) -> List<Int> {
   proof moving_pieces_are_rated(track.ruler, rooms, fit.load, rates, earliest, latest)
   proof cheapest_is_evenest(track.ruler, rooms, fit.load, rates, bounds)
   bounds
+}
+
+// It's the lowest and the evenest, and with equal rooms, that's so by weight alone too.
+pub spec fn is_best_cutting(ruler: Ruler, rooms: Rooms, count: Int, bounds: [Int]) -> Bool {
+  given = rooms.first(count)
+  bounds.size - 1 == count
+    and ruler.is_cutting(bounds, ruler.total())
+    and is_lowest_in(ruler, given, bounds)
+    and is_evenest_in_rooms(ruler, given, room_product(rooms.cycle, count), bounds)
+    and (not rooms.are_equal_for(count)
+      or (is_lightest(ruler, bounds) and is_evenest_without_rooms(ruler, bounds)))
 }
 
 spec fn is_best_in(ruler: Ruler, rooms: [Room], bounds: [Int]) -> Bool {

@@ -1,4 +1,52 @@
+// Why the cutting that's found on the ruler keeps split's promises about the caller's own lists.
 part of balanced
+
+proof fn promises_are_kept<T>(
+  ruler: Ruler,
+  checked_rooms: Rooms,
+  bounds: [Int],
+  pieces: [Piece<T>],
+  items: [T],
+  weights: [Int],
+  required: [Int],
+  banned: [Int],
+  rooms: [Int],
+) {
+  spec count = pieces.size
+  spec given = checked_rooms.first(count)
+
+  require ruler.describes(weights, required, banned), checked_rooms.describes(rooms)
+  require is_best_cutting(ruler, checked_rooms, count, bounds), bounds.size <= Size.max_items()
+  require lie_between(ruler, bounds, pieces)
+  require every i, piece in pieces { piece.room == room_of(checked_rooms.cycle, i) }
+  require items.size == weights.size
+  require every i, piece in pieces { identical(piece.items, items[bounds[i]..bounds[i + 1]]) }
+
+  claim are_pieces_of(pieces, items, weights)
+  claim have_rooms(pieces, rooms) and meet_demands(pieces, weights.size, required, banned)
+  claim are_lowest(pieces, weights, required, banned, rooms)
+  claim are_evenest(pieces, weights, required, banned, rooms)
+  claim if every room in rooms { room == rooms[0] } {
+    are_lightest(pieces, weights, required, banned)
+      and are_evenest_by_weight(pieces, weights, required, banned)
+      and is_each_cut_fair(pieces, weights, required, banned)
+  }
+
+  claim if is_latest_like(ruler, bounds, bounds) {
+    is_each_cut_late(pieces, weights, required, banned)
+  }
+
+  rooms_agree(checked_rooms, rooms, count)
+  pieces_agree(ruler, bounds, pieces, weights, required, banned)
+  pieces_are_lowest(ruler, given, bounds, pieces, weights, required, banned, rooms)
+  pieces_are_evenest(ruler, checked_rooms, bounds, pieces, weights, required, banned, rooms)
+  latest_pieces_are_late(ruler, bounds, pieces, weights, required, banned)
+  if every room in rooms { room == rooms[0] } {
+    equal_rooms_agree(checked_rooms, rooms, count)
+    pieces_are_best_by_weight(ruler, bounds, pieces, weights, required, banned)
+    pieces_are_fair(ruler, bounds, pieces, weights, required, banned)
+  }
+}
 
 // The ruler's cuttings are the ones that the caller's own lists allow.
 proof fn ruler_always_agrees(ruler: Ruler, weights: [Int], required: [Int], banned: [Int]) {
@@ -33,7 +81,9 @@ proof fn pieces_agree<T>(
   require ruler.describes(weights, required, banned), ruler.is_cutting(bounds, ruler.total())
   require lie_between(ruler, bounds, pieces)
   claim every i, piece in pieces { piece.weight == weights[bounds[i]..bounds[i + 1]].sum() }
-  claim every place in 1..weights.size {
+  claim meet_demands(pieces, weights.size, required, banned)
+
+  prove every place in 1..weights.size {
     if required.has(place) { pieces.any(piece => piece.start == place) }
   } by {
     prove pieces[bound_index(ruler, bounds, place, 0)].start == place
@@ -87,6 +137,40 @@ proof fn pieces_have_squares<T>(ruler: Ruler, bounds: [Int], pieces: [Piece<T>],
   decreases count
 
   if count > 0 { pieces_have_squares(ruler, bounds, pieces, count - 1) }
+}
+
+// No allowed cutting into as many pieces is more even, unless its heaviest piece is heavier.
+spec fn are_evenest_by_weight<T>(
+  pieces: [Piece<T>],
+  weights: [Int],
+  required: [Int],
+  banned: [Int],
+) -> Bool {
+  every bounds: List<Int> {
+    if bounds.size - 1 == pieces.size
+        and is_allowed(bounds, weights.size, required, banned)
+        and pieces.any(piece => is_within(bounds, weights, piece.weight)) {
+      pieces.sum(piece => piece.weight * piece.weight) <= unevenness(bounds, weights)
+    }
+  }
+}
+
+proof fn pieces_are_best_by_weight<T>(
+  ruler: Ruler,
+  bounds: [Int],
+  pieces: [Piece<T>],
+  weights: [Int],
+  required: [Int],
+  banned: [Int],
+) {
+  require ruler.describes(weights, required, banned), lie_between(ruler, bounds, pieces)
+  require is_lightest(ruler, bounds), is_evenest_without_rooms(ruler, bounds)
+  claim are_lightest(pieces, weights, required, banned)
+  claim are_evenest_by_weight(pieces, weights, required, banned)
+
+  ruler_always_agrees(ruler, weights, required, banned)
+  squares_agree(ruler, weights, required, banned)
+  pieces_have_squares(ruler, bounds, pieces, pieces.size)
 }
 
 // The weight of the heavier piece on either side of a cut at `place`.
@@ -203,7 +287,6 @@ spec fn heaviest_to(ruler: Ruler, bounds: [Int], count: Int) -> Int {
 // Only the option promises the latest of the cuttings whose pieces weigh the same.
 proof fn latest_pieces_are_late<T>(
   ruler: Ruler,
-  best: [Int],
   bounds: [Int],
   pieces: [Piece<T>],
   weights: [Int],
@@ -211,8 +294,8 @@ proof fn latest_pieces_are_late<T>(
   banned: [Int],
 ) {
   require ruler.describes(weights, required, banned), ruler.is_cutting(bounds, ruler.total())
-  require lie_between(ruler, bounds, pieces), have_same_totals(ruler, best, bounds)
-  claim if is_latest_like(ruler, best, bounds) {
+  require lie_between(ruler, bounds, pieces)
+  claim if is_latest_like(ruler, bounds, bounds) {
     is_each_cut_late(pieces, weights, required, banned)
   } by {
     prove every i in 1..pieces.size {
@@ -222,15 +305,15 @@ proof fn latest_pieces_are_late<T>(
         }
       }
     } by {
-      cut_would_pass_weight(ruler, best, bounds, i, place)
+      cut_would_pass_weight(ruler, bounds, i, place)
     }
   }
 }
 
 // Otherwise, moving the cut would give a later cutting with the same weights.
-proof fn cut_would_pass_weight(ruler: Ruler, best: [Int], bounds: [Int], i: Int, place: Int) {
+proof fn cut_would_pass_weight(ruler: Ruler, bounds: [Int], i: Int, place: Int) {
   require ruler.is_cutting(bounds, ruler.total())
-  require have_same_totals(ruler, best, bounds), is_latest_like(ruler, best, bounds)
+  require is_latest_like(ruler, bounds, bounds)
   require 1 <= i < bounds.size - 1, bounds[i] < place < bounds[i + 1]
   require ruler.marks[bounds[i]] != :required, ruler.marks[place] != :banned
   claim total_at(ruler, place) > total_at(ruler, bounds[i])

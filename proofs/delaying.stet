@@ -4,20 +4,28 @@ part of delaying
 
 pub proof fn same_totals_are_as_good(
   ruler: Ruler,
-  rooms: [Room],
-  scale: Int,
+  rooms: Rooms,
+  count: Int,
   best: [Int],
   bounds: [Int],
 ) {
-  require ruler.is_cutting(best, ruler.total()), ruler.is_cutting(bounds, ruler.total())
-  require have_same_totals(ruler, best, bounds)
-  require is_lowest_in(ruler, rooms, best), is_evenest_in_rooms(ruler, rooms, scale, best)
-  claim is_lowest_in(ruler, rooms, bounds) and is_evenest_in_rooms(ruler, rooms, scale, bounds)
-  claim if is_lightest(ruler, best) { is_lightest(ruler, bounds) }
-  claim if is_evenest_without_rooms(ruler, best) { is_evenest_without_rooms(ruler, bounds) }
+  require is_best_cutting(ruler, rooms, count, best), best.size <= Size.max_items()
+  require ruler.is_cutting(bounds, ruler.total()), have_same_totals(ruler, best, bounds)
+  claim is_best_cutting(ruler, rooms, count, bounds)
 
-  same_totals_give_same_squares(ruler, best, bounds, best.size - 1)
-  same_totals_give_same_scaled_sum(ruler, rooms, scale, best, bounds, rooms.size)
+  (given, scale) = (rooms.first(count), room_product(rooms.cycle, count))
+  same_totals_give_same_squares(ruler, best, bounds, count)
+  same_totals_give_same_scaled_sum(ruler, given, scale, best, bounds, count)
+  prove every i in 0..bounds.size {
+    piece_weight(ruler, bounds, i) == piece_weight(ruler, best, i)
+  }
+
+  prove is_lowest_in(ruler, given, bounds)
+  prove is_evenest_in_rooms(ruler, given, scale, bounds)
+  if rooms.are_equal_for(count) {
+    prove is_lightest(ruler, bounds)
+    prove is_evenest_without_rooms(ruler, bounds)
+  }
 }
 
 proof fn same_totals_give_same_squares(ruler: Ruler, best: [Int], bounds: [Int], count: Int) {

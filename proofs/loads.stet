@@ -1,10 +1,6 @@
 // Why what spreading.stet finds on the ruler is true of the caller's own lists.
 part of balanced
 
-spec fn have_rooms<T>(pieces: [Piece<T>], rooms: [Int]) -> Bool {
-  every i, piece in pieces { piece.room == room_of(rooms, i) }
-}
-
 spec fn are_first(given: [Room], rooms: [Int]) -> Bool {
   every i, room in given { room == room_of(rooms, i) }
 }
@@ -35,9 +31,27 @@ proof fn loads_agree(
   claim keeps(ruler, given, bounds, limit, per)
 }
 
+// This is apart from `pieces_are_lowest` so that it isn't proved anew for each type of item.
+proof fn piece_keeps_load(
+  ruler: Ruler,
+  given: [Room],
+  bounds: [Int],
+  other: [Int],
+  limit: Int,
+  per: Int,
+  i: Int,
+) {
+  require is_lowest_in(ruler, given, bounds), 0 <= i < given.size
+  require per >= 1, keeps(ruler, given, other, limit, per)
+  require other.size <= Size.max_items(),
+    Int.min_value() <= limit <= Int.max_value(),
+    per <= Int.max_value()
+  claim is_at_most(piece_weight(ruler, bounds, i + 1), given[i], limit, per)
+}
+
 proof fn pieces_are_lowest<T>(
   ruler: Ruler,
-  checked_rooms: Rooms,
+  given: [Room],
   bounds: [Int],
   pieces: [Piece<T>],
   weights: [Int],
@@ -45,14 +59,12 @@ proof fn pieces_are_lowest<T>(
   banned: [Int],
   rooms: [Int],
 ) {
-  spec given = checked_rooms.first(pieces.size)
+  require ruler.describes(weights, required, banned), are_first(given, rooms)
+  require lie_between(ruler, bounds, pieces), have_rooms(pieces, rooms)
+  require given.size == pieces.size, is_lowest_in(ruler, given, bounds)
+  claim are_lowest(pieces, weights, required, banned, rooms)
 
-  require ruler.describes(weights, required, banned), checked_rooms.describes(rooms)
-  require lie_between(ruler, bounds, pieces),
-    have_rooms(pieces, rooms),
-    is_lowest_in(ruler, given, bounds)
-
-  claim every other: List<Int> {
+  prove every other: List<Int> {
     every limit: Int {
       every per: Int {
         if per >= 1
@@ -64,11 +76,10 @@ proof fn pieces_are_lowest<T>(
       }
     }
   } by {
-    rooms_agree(checked_rooms, rooms, pieces.size)
     loads_agree(ruler, given, other, weights, required, banned, rooms, limit, per)
-    prove keeps(ruler, given, bounds, limit, per)
     prove every i, piece in pieces { is_at_most(piece.weight, piece.room, limit, per) } by {
-      prove is_at_most(piece_weight(ruler, bounds, i + 1), given[i], limit, per)
+      prove piece.weight == piece_weight(ruler, bounds, i + 1) and piece.room == given[i]
+      piece_keeps_load(ruler, given, bounds, other, limit, per, i)
     }
   }
 }
@@ -114,6 +125,25 @@ proof fn pieces_have_scaled_sum<T>(
   }
 }
 
+// No allowed cutting into as many pieces is more even, unless its highest load is higher.
+spec fn are_evenest<T>(
+  pieces: [Piece<T>],
+  weights: [Int],
+  required: [Int],
+  banned: [Int],
+  rooms: [Int],
+) -> Bool {
+  scale = room_product(rooms, pieces.size)
+  every bounds: List<Int> {
+    if bounds.size - 1 == pieces.size
+        and is_allowed(bounds, weights.size, required, banned)
+        and pieces.any(piece => keeps_load(bounds, weights, rooms, piece.weight, piece.room)) {
+      pieces.sum(piece => scaled_square(piece.weight, piece.room, scale))
+        <= unevenness_in(bounds, weights, rooms, scale)
+    }
+  }
+}
+
 proof fn pieces_are_evenest<T>(
   ruler: Ruler,
   checked_rooms: Rooms,
@@ -132,7 +162,9 @@ proof fn pieces_are_evenest<T>(
   require lie_between(ruler, bounds, pieces), have_rooms(pieces, rooms)
   require is_evenest_in_rooms(ruler, given, room_product(checked_rooms.cycle, count), bounds)
 
-  claim every other: List<Int> {
+  claim are_evenest(pieces, weights, required, banned, rooms)
+
+  prove every other: List<Int> {
     every i, top in pieces {
       if other.size == bounds.size
           and is_allowed(other, weights.size, required, banned)
@@ -153,22 +185,4 @@ proof fn pieces_are_evenest<T>(
 proof fn equal_rooms_agree(checked_rooms: Rooms, rooms: [Int], count: Int) {
   require checked_rooms.describes(rooms), Int.min_value() <= count <= Int.max_value()
   claim if every room in rooms { room == rooms[0] } { checked_rooms.are_equal_for(count) }
-}
-
-// Only equal rooms promise the cutting that's evenest by weight alone.
-proof fn evenest_pieces_are_fair<T>(
-  ruler: Ruler,
-  bounds: [Int],
-  pieces: [Piece<T>],
-  weights: [Int],
-  required: [Int],
-  banned: [Int],
-) {
-  require ruler.describes(weights, required, banned), ruler.is_cutting(bounds, ruler.total())
-  require lie_between(ruler, bounds, pieces)
-  claim if is_evenest_without_rooms(ruler, bounds) {
-    is_each_cut_fair(pieces, weights, required, banned)
-  } by {
-    pieces_are_fair(ruler, bounds, pieces, weights, required, banned)
-  }
 }
