@@ -1,4 +1,4 @@
-import ./model { Case, Entries, random_rooms, room_at }
+import ./tests/model { Case, Entries, random_rooms, room_at }
 import ./packing { cut_everywhere }
 import ./ruler { Ruler }
 

@@ -1,4 +1,4 @@
-import ./model { Case, Entries, Fraction, SmallRooms, highest_load, room_at }
+import ./tests/model { Case, Entries, Fraction, SmallRooms, highest_load, room_at }
 import ./packing { cut_everywhere }
 import ./ruler { Ruler }
 

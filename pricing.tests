@@ -1,4 +1,4 @@
-import ./model { Case, Entries }
+import ./tests/model { Case, Entries }
 
 fn piece_weights(ruler: Ruler, bounds: [Int]) -> List<Int> {
   List.filled_by(bounds.size - 1, i => ruler.weight(bounds[i], bounds[i + 1]))

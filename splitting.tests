@@ -1,4 +1,4 @@
-import ./model { Case, Entries }
+import ./tests/model { Case, Entries }
 
 test "a cutting is called the only one just when no other has as many pieces" (entries: Entries) {
   given = Case.of(entries)

@@ -1,177 +1,0 @@
-import ./balanced
-import ./model {
-  Case, Entries, SmallRooms, enlarged_rooms, highest_load, random_rooms, room_at, sum_over_rooms,
-}
-
-// Returns the items of each piece, and checks what must hold of any cutting.
-fn cut(
-  weights: [Int],
-  count: Int,
-  rooms: [Int],
-  required: [Int] = [],
-  banned: [Int] = [],
-) -> List<List<Int>> {
-  pieces = balanced.split(weights, count, weight => weight, required, banned, rooms)
-  expect pieces.size == count and pieces.flat_map(piece => copy piece.items) == weights
-  for i, piece in pieces {
-    expect piece.items.size > 0 and piece.weight == piece.items.sum()
-    expect piece.room == room_at(rooms, i)
-    expect i == 0 or not banned.has(piece.start)
-  }
-
-  expect required.all(place => pieces.any(piece => piece.start == place))
-  pieces.map(piece => copy piece.items)
-}
-
-fn sums(pieces: [List<Int>]) -> List<Int> { pieces.map(piece => piece.sum()) }
-
-test "the pieces follow their rooms, and tell them" {
-  pieces = balanced.split(List.filled(9, 10), 5, weight => weight, rooms: [1, 3])
-  expect pieces.map(piece => piece.weight) == [10, 30, 10, 30, 10]
-  expect pieces.map(piece => piece.room) == [1, 3, 1, 3, 1]
-  expect sums(cut(List.filled(12, 10), 8, [1, 1, 1, 1, 1, 3, 3]))
-    == [10, 10, 10, 10, 10, 30, 30, 10]
-}
-
-test "the README's reader gets a plan that follows the week" {
-  pages = [12, 16, 27, 21, 8, 25, 30, 41, 19, 24, 35, 28, 22, 18, 9]
-  week = [30, 30, 30, 30, 30, 90, 90]
-  days = balanced.fewest_pieces(pages, 1, n => n, rooms: week)
-  expect sums(cut(pages, days, week)) == [28, 27, 29, 25, 30, 84, 85, 27]
-}
-
-test "a caller who builds a Piece needn't give it a room" {
-  weights = [3, 4]
-  expect balanced.split(weights, 1, n => n)
-    == [balanced.Piece { start: 0, items: weights[..], weight: 7 }]
-}
-
-test "a lower highest load comes before evenness" {
-  expect cut([4, 8, 7, 8, 9], 3, [1, 2]) == [[4], [8, 7, 8], [9]]
-  expect cut([4, 8, 7, 8, 9], 3, [1, 2], banned: [1]) == [[4, 8], [7, 8], [9]]
-}
-
-test "under the highest load, the rest are shared out by room" {
-  expect cut([30, 2, 2, 2, 2, 2, 2], 3, [1, 1, 2], required: [1]) == [[30], [2, 2], [2, 2, 2, 2]]
-}
-
-const huge = 1_000_000_000_000_000_000
-
-test "loads are compared exactly" {
-  expect cut([huge, 1, 2 * huge], 2, [1, 2]) == [[huge], [1, 2 * huge]]
-  expect cut([2 * huge, 1, huge], 2, [2, 1]) == [[2 * huge, 1], [huge]]
-}
-
-test "evenness is compared exactly" {
-  expect cut([4 * huge, huge, 1, huge], 3, [1, huge, huge + 1]) == [[4 * huge], [huge], [1, huge]]
-  expect cut([4 * huge, huge, 1, huge], 3, [1, huge + 1, huge]) == [[4 * huge], [huge, 1], [huge]]
-}
-
-test "a piece is never empty, even if that overloads a small room" {
-  expect cut([50, 50, 50], 3, [100, 1]) == [[50], [50], [50]]
-  expect cut([0, Int.max_value(), 0], 3, [Int.max_value(), 1]) == [[0], [Int.max_value()], [0]]
-}
-
-test "the first room below 1 is named after a bad weight or place, and before the count" {
-  rooms = [2, 1, -3, -4]
-  expect cut([5, 5], each(2, 7), rooms) fails :room_below_one(2, -3)
-  expect cut([], 0, [1, 0]) fails :room_below_one(1, 0)
-  expect cut([5, 5], each(2, 7), rooms, required: [9]) fails :place_outside_list(9)
-  expect cut([5, -5], 2, rooms) fails :negative_weight(1, -5)
-}
-
-// Tries every count, from one that's too low to one that's too high.
-fn expect_best_cuttings(given: Case, rooms: [Int]) {
-  cuttings = given.cuttings()
-  for count in -1..=given.weights.size + 1 {
-    found = sums(cut(given.weights, count, rooms, given.required, given.banned)) catch problem {
-      expect cut(given.weights, count, [], given.required, given.banned) fails same
-        and same == problem
-      continue
-    }
-
-    (load, sum) = (highest_load(found, rooms), sum_over_rooms(found, rooms))
-    for rival in cuttings.filter(pieces => pieces.size == count) {
-      expect (load.compare(highest_load(rival, rooms)), sum.compare(sum_over_rooms(rival, rooms)))
-        <= (0, 0)
-    }
-  }
-}
-
-test "with rooms, no cutting is better than the one that's found" (
-  entries: Entries,
-  small: SmallRooms,
-  nudge: u8,
-) {
-  (given, rooms) = (Case.of(entries), small.map(room => Int(room)))
-  for sized in [given, given.enlarged(nudge)] {
-    expect_best_cuttings(sized, rooms)
-    expect_best_cuttings(sized, enlarged_rooms(rooms))
-    expect_best_cuttings(sized, [1] + enlarged_rooms(rooms))
-  }
-}
-
-test "with unequal rooms, a tie goes to the cutting whose cuts are all earliest" (
-  entries: Entries,
-  small: SmallRooms,
-) {
-  (plain, rooms) = (Case.of(entries), small.map(room => Int(room)))
-  level = Case { ..plain, weights: plain.weights.map(_ => 1) }
-  given = each(plain, plain.mostly_weightless(), level)
-  cuttings = given.allowed_bounds()
-  for rival in cuttings {
-    count = rival.size - 1
-    if (every i in 0..count { room_at(rooms, i) == room_at(rooms, 0) }) { continue }
-
-    pieces = balanced.split(given.weights, count, n => n, given.required, given.banned, rooms)
-    (found, other) = (pieces.map(piece => piece.weight), given.weights_between(rival))
-    if highest_load(found, rooms).compare(highest_load(other, rooms)) == 0
-        and sum_over_rooms(found, rooms).compare(sum_over_rooms(other, rooms)) == 0 {
-      expect every i, piece in pieces { piece.start <= rival[i] }
-    }
-  }
-}
-
-fn expect_table_agrees(given: Case, count: Int, rooms: [Int]) {
-  best = given.best_in_rooms(count, rooms)
-  found = sums(cut(given.weights, count, rooms, given.required, given.banned)) catch _ {
-    expect best is none
-    return
-  }
-
-  expect best is some((load, sum))
-    and load.compare(highest_load(found, rooms)) == 0
-    and sum.compare(sum_over_rooms(found, rooms)) == 0
-}
-
-test "with rooms, longer lists agree with a table over places and counts" (seed: u64) {
-  (given, rooms) = (Case.random(seed, 40), random_rooms(seed))
-  count = given.required.size + 2 + given.weights.size / each(10, 3)
-  expect_table_agrees(given, count, rooms)
-  expect_table_agrees(given.enlarged(u8.wrap(seed)), count, enlarged_rooms(rooms))
-}
-
-test "equal rooms give the same cutting as none, whatever the spare rooms are" (seed: u64) {
-  given = Case.random(seed, 40)
-  for count in 1..=given.weights.size {
-    plain = cut(given.weights, count, [], given.required, given.banned) catch _ { continue }
-    expect cut(given.weights, count, [Int.max_value()], given.required, given.banned) == plain
-    spare = List.filled(count, 7) + [1]
-    expect cut(given.weights, count, spare, given.required, given.banned) == plain
-  }
-}
-
-test "cutting into the fewest pieces keeps the limit" (seed: u64, extra: u8) {
-  (given, rooms) = (Case.random(seed, 60), random_rooms(seed))
-  Case { weights, required, banned } = given
-  limit = (weights.max() else 0) / rooms[0] + extra % 4
-  count = balanced.fewest_pieces(weights, limit, n => n, required, banned, rooms) catch _ { return }
-  for i, weight in sums(cut(weights, count, rooms, required, banned)) {
-    expect weight <= limit * room_at(rooms, i)
-  }
-}
-
-test "a place at either end may be both required and banned" {
-  pieces = balanced.split([4, 8, 7, 8, 9], 3, n => n, [0, 5], [0, 5], [1, 2])
-  expect pieces.map(piece => copy piece.items) == [[4], [8, 7, 8], [9]]
-}
