@@ -1,37 +1,27 @@
 // Compares split with the slow models, on generated lists.
-import ./calls { cut, fewest }
-import ./model { Case, Entries }
+import ./calls { cut, fewest, sums }
+import ./model { Case, Entries, Score, SmallRooms, enlarged_rooms, random_rooms }
 
 // Tries every count, from one that's too low to one that's too high.
-fn expect_best_cuttings(given: Case) {
+fn expect_best_cuttings(given: Case, rooms: [Int] = []) {
   cuttings = given.cuttings()
   counts = cuttings.map(pieces => pieces.size)
   for count in -1..=given.weights.size + 1 {
-    pieces = cut(given.weights, count, given.required, given.banned) catch problem {
+    found = sums(cut(given.weights, count, given.required, given.banned, rooms)) catch problem {
       expect not counts.has(count)
       match problem {
-        :too_few_pieces(asked, least) => expect asked == count and counts.min() == least
-        :too_many_pieces(asked, most) => expect asked == count and counts.max() == most
+        :too_few_pieces(asked, least) => expect asked == count < least and counts.min() == least
+        :too_many_pieces(asked, most) => expect asked == count > most and counts.max() == most
         else => panic("unexpected problem: {problem}")
       }
 
       continue
     }
 
-    expect pieces.flatten() == given.weights and pieces.all(piece => not piece.is_empty())
-
-    rivals = cuttings.filter(rival => rival.size == count)
-    found = pieces.map(piece => piece.sum())
+    (score, rivals) = (Score.of(found, rooms), cuttings.filter(rival => rival.size == count))
     expect rivals.has(found)
-    expect rivals.all(rival => badness(found) <= badness(rival))
+    expect rivals.all(rival => score.compare(Score.of(rival, rooms)) <= 0)
   }
-}
-
-// The heaviest piece matters first, and then the sum of squares.
-fn badness(weights: [Int]) -> (Int, i128) {
-  var squares: i128 = 0
-  for weight in weights { squares += i128(weight) * weight }
-  (weights.max() else 0, squares)
 }
 
 test "no cutting is better than the one that's found" (entries: Entries) {
@@ -50,14 +40,27 @@ test "the total may be the largest Int" {
   expect fewest(weights, most) == 1
 }
 
-fn expect_table_agrees(given: Case, count: Int) {
-  found = cut(given.weights, count, given.required, given.banned) catch _ {
-    expect given.best_by_table(count) is none
+test "with rooms, no cutting is better than the one that's found" (
+  entries: Entries,
+  small: SmallRooms,
+  nudge: u8,
+) {
+  (given, rooms) = (Case.of(entries), small.map(room => Int(room)))
+  for sized in [given, given.enlarged(nudge)] {
+    expect_best_cuttings(sized, rooms)
+    expect_best_cuttings(sized, enlarged_rooms(rooms))
+    expect_best_cuttings(sized, [1] + enlarged_rooms(rooms))
+  }
+}
+
+fn expect_table_agrees(given: Case, count: Int, rooms: [Int] = []) {
+  best = given.best_score(count, rooms)
+  found = sums(cut(given.weights, count, given.required, given.banned, rooms)) catch _ {
+    expect best is none
     return
   }
 
-  expect found.size == count and found.flatten() == given.weights
-  expect given.best_by_table(count) == badness(found.map(piece => piece.sum()))
+  expect best is some(score) and score.compare(Score.of(found, rooms)) == 0
 }
 
 // Lists this long have long queues and many ties, which nine items can't give.
@@ -79,4 +82,11 @@ test "lists of up to 200 items agree with the table, with small weights or huge 
   count = given.required.size + 1 + given.weights.size / each(20, 4)
   expect_table_agrees(given, count)
   expect_table_agrees(given.enlarged(u8.wrap(seed)), count)
+}
+
+test "with rooms, longer lists agree with a table over places and counts" (seed: u64) {
+  (given, rooms) = (Case.random(seed, 40), random_rooms(seed))
+  count = given.required.size + 2 + given.weights.size / each(10, 3)
+  expect_table_agrees(given, count, rooms)
+  expect_table_agrees(given.enlarged(u8.wrap(seed)), count, enlarged_rooms(rooms))
 }

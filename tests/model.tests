@@ -94,7 +94,7 @@ pub fn Case.enlarged(self, nudge: u8) -> Case {
 }
 
 // Returns the lightest possible heaviest piece, and the least sum of squares within it.
-pub fn Case.best_by_table(self, count: Int) -> (Int, i128)? {
+fn Case.best_by_table(self, count: Int) -> (Int, i128)? {
   heaviest = try @least_score(count, Int.max_value(), (score, weight) => max(score, weight))
   squares = try @least_score(count, Int(heaviest), (score, weight) => score + weight * weight)
   (Int(heaviest), squares)
@@ -179,7 +179,7 @@ fn Fraction.plus_square(self, weight: Int, room: Int) -> Fraction {
   Fraction { top, bottom: @bottom.mul_int(room) }
 }
 
-pub fn sum_over_rooms(weights: [Int], rooms: [Int]) -> Fraction {
+fn sum_over_rooms(weights: [Int], rooms: [Int]) -> Fraction {
   var sum = Fraction(0, 1)
   for i, weight in weights { sum = sum.plus_square(weight, room_at(rooms, i)) }
   sum
@@ -202,8 +202,26 @@ pub fn enlarged_rooms(rooms: [Int]) -> List<Int> {
   List.filled_by(rooms.size, i => rooms[i] * scale + i)
 }
 
-// Returns the lowest possible highest load, and the least sum of squares over rooms within it.
-pub fn Case.best_in_rooms(self, count: Int, rooms: [Int]) -> (Fraction, Fraction)? {
+// How good a cutting is. Its highest load matters first, and then its sum of squares over rooms.
+pub data Score { highest: Fraction, sum: Fraction }
+
+pub fn Score.of(weights: [Int], rooms: [Int]) -> Score {
+  Score { highest: highest_load(weights, rooms), sum: sum_over_rooms(weights, rooms) }
+}
+
+pub fn Score.compare(self, other: Score) -> Int {
+  by_load = @highest.compare(other.highest)
+  if by_load != 0 { by_load } else { @sum.compare(other.sum) }
+}
+
+// Returns the lowest score of any cutting into that many pieces.
+pub fn Case.best_score(self, count: Int, rooms: [Int]) -> Score? {
+  // Whole numbers are much faster than fractions, which lets the lists be longer.
+  if rooms.is_empty() {
+    (heaviest, squares) = try @best_by_table(count)
+    return Score { highest: Fraction(heaviest, 1), sum: Fraction(squares, 1) }
+  }
+
   highest = try @least_fraction(count, rooms, (score, weight, room) => {
     load = Fraction(weight, room)
     if load.compare(score) > 0 { load } else { score }
@@ -213,7 +231,7 @@ pub fn Case.best_in_rooms(self, count: Int, rooms: [Int]) -> (Fraction, Fraction
     if Fraction(weight, room).compare(highest) > 0 { none } else { score.plus_square(weight, room) }
   })
 
-  (highest, sum)
+  Score { highest, sum }
 }
 
 // The textbook method again, in fractions. `with_piece` returns none to rule a piece out.

@@ -1,9 +1,7 @@
 // Splitting when the pieces have rooms.
 import balanced { Piece, split }
 import ./calls { cut, fewest, sums }
-import ./model {
-  Case, Entries, SmallRooms, enlarged_rooms, highest_load, random_rooms, room_at, sum_over_rooms,
-}
+import ./model { Case, Entries, Score, SmallRooms, room_at }
 
 test "the pieces follow their rooms, and tell them" {
   pieces = split(List.filled(9, 10), 5, weight => weight, rooms: [1, 3])
@@ -69,8 +67,7 @@ test "with unequal rooms, a tie goes to the cutting whose cuts are all earliest"
 
     pieces = split(given.weights, count, n => n, given.required, given.banned, rooms)
     (found, other) = (pieces.map(piece => piece.weight), given.weights_between(rival))
-    if highest_load(found, rooms).compare(highest_load(other, rooms)) == 0
-        and sum_over_rooms(found, rooms).compare(sum_over_rooms(other, rooms)) == 0 {
+    if Score.of(found, rooms).compare(Score.of(other, rooms)) == 0 {
       expect every i, piece in pieces { piece.start <= rival[i] }
     }
   }
@@ -88,53 +85,4 @@ test "equal rooms give the same cutting as none, whatever the spare rooms are" (
 
 test "a place at either end may be both required and banned" {
   expect cut([4, 8, 7, 8, 9], 3, [0, 5], [0, 5], [1, 2]) == [[4], [8, 7, 8], [9]]
-}
-
-// Tries every count, from one that's too low to one that's too high.
-fn expect_best_cuttings(given: Case, rooms: [Int]) {
-  cuttings = given.cuttings()
-  for count in -1..=given.weights.size + 1 {
-    found = sums(cut(given.weights, count, given.required, given.banned, rooms)) catch problem {
-      expect cut(given.weights, count, given.required, given.banned) fails same and same == problem
-      continue
-    }
-
-    (load, sum) = (highest_load(found, rooms), sum_over_rooms(found, rooms))
-    for rival in cuttings.filter(pieces => pieces.size == count) {
-      expect (load.compare(highest_load(rival, rooms)), sum.compare(sum_over_rooms(rival, rooms)))
-        <= (0, 0)
-    }
-  }
-}
-
-test "with rooms, no cutting is better than the one that's found" (
-  entries: Entries,
-  small: SmallRooms,
-  nudge: u8,
-) {
-  (given, rooms) = (Case.of(entries), small.map(room => Int(room)))
-  for sized in [given, given.enlarged(nudge)] {
-    expect_best_cuttings(sized, rooms)
-    expect_best_cuttings(sized, enlarged_rooms(rooms))
-    expect_best_cuttings(sized, [1] + enlarged_rooms(rooms))
-  }
-}
-
-fn expect_table_agrees(given: Case, count: Int, rooms: [Int]) {
-  best = given.best_in_rooms(count, rooms)
-  found = sums(cut(given.weights, count, given.required, given.banned, rooms)) catch _ {
-    expect best is none
-    return
-  }
-
-  expect best is some((load, sum))
-    and load.compare(highest_load(found, rooms)) == 0
-    and sum.compare(sum_over_rooms(found, rooms)) == 0
-}
-
-test "with rooms, longer lists agree with a table over places and counts" (seed: u64) {
-  (given, rooms) = (Case.random(seed, 40), random_rooms(seed))
-  count = given.required.size + 2 + given.weights.size / each(10, 3)
-  expect_table_agrees(given, count, rooms)
-  expect_table_agrees(given.enlarged(u8.wrap(seed)), count, enlarged_rooms(rooms))
 }
