@@ -2,7 +2,7 @@
 // them stays within the budget. An argument gives another seed.
 import balanced
 import random { Rng }
-import ./budget { Call }
+import ./support/measuring { Call }
 
 type Weights = saw | uniform | equal | spiky | half_zero | rising
 type Places = free | some_required | some_banned | both
@@ -52,7 +52,9 @@ fn only_one_cutting(edit rng: Rng, shape: Weights) {
   for count in [required.size + 1, size - banned.size] {
     for rooms in [draw_week(edit rng), draw_vast_rooms(edit rng, count)] {
       call = Call { weights, count, rooms, required, banned }
-      _ = call.split("only one cutting, {shape.name}, {count} pieces, {rooms.size} rooms")
+      _ = call.split_within_budget(
+        "only one cutting, {shape.name}, {count} pieces, {rooms.size} rooms"
+      )
     }
   }
 }
@@ -63,7 +65,9 @@ fn few_places_open(edit rng: Rng, shape: Weights) {
   weights = draw_weights(edit rng, shape, size)
   banned = List.filled_by(size - 1, i => i + 1).filter(_ => rng.below(1000) != 0)
   (count, rooms) = (1 + rng.below(size - banned.size), draw_week(edit rng))
-  _ = Call { weights, count, rooms, banned }.split("few places open, {shape.name}, {count} pieces")
+  _ = Call { weights, count, rooms, banned }.split_within_budget(
+    "few places open, {shape.name}, {count} pieces"
+  )
 }
 
 // The fewest pieces for a limit are nearly full. Under the lowest limit that will do, heavy items
@@ -78,7 +82,7 @@ fn fewest_pieces(edit rng: Rng, shape: Weights) {
     }
 
     call = Call { weights, count, rooms, required, banned }
-    _ = call.split("the fewest pieces, {shape.name}, {count} pieces")
+    _ = call.split_within_budget("the fewest pieces, {shape.name}, {count} pieces")
     return
   }
 
@@ -92,7 +96,7 @@ fn nearly_one_cutting(edit rng: Rng, shape: Weights) {
   (required, banned) = draw_places(edit rng, size)
   for count in [required.size + 2 + rng.below(3), size - banned.size - 1 - rng.below(10)] {
     call = Call { weights, count, rooms, required, banned }
-    _ = call.split("nearly one cutting, {shape.name}, {count} pieces")
+    _ = call.split_within_budget("nearly one cutting, {shape.name}, {count} pieces")
   }
 }
 
@@ -110,7 +114,7 @@ fn few_cuts_unnamed(edit rng: Rng, shape: Weights) {
     .filter(place => { place % 10 != 0 and (place - first_open).abs() > 500 })
 
   call = Call { weights, count, rooms: draw_vast_rooms(edit rng, count), required, banned }
-  _ = call.split("few cuts unnamed, {shape.name}, {count} pieces")
+  _ = call.split_within_budget("few cuts unnamed, {shape.name}, {count} pieces")
 }
 
 // Equal jobs go to many workers, each a little faster or slower than the others.
@@ -118,11 +122,11 @@ fn rooms_in_any_order(edit rng: Rng) {
   count = 20_000
   weights = List.filled(count + 1 + rng.below(10 * count), 1 + rng.below(heaviest))
   var rooms = List.filled_by(count, _ => 1_000_000_000 + rng.below(10_000_000))
-  _ = Call { weights, count, rooms }.split("rooms in no order, {weights.size} items")
+  _ = Call { weights, count, rooms }.split_within_budget("rooms in no order, {weights.size} items")
   rooms.sort()
-  _ = Call { weights, count, rooms }.split("rising rooms, {weights.size} items")
+  _ = Call { weights, count, rooms }.split_within_budget("rising rooms, {weights.size} items")
   rooms.reverse()
-  _ = Call { weights, count, rooms }.split("falling rooms, {weights.size} items")
+  _ = Call { weights, count, rooms }.split_within_budget("falling rooms, {weights.size} items")
 }
 
 fn main() {

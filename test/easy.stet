@@ -1,6 +1,6 @@
 // Splits long lists whose cuts have few places to go, and checks each answer, time and memory.
 import balanced { Piece }
-import ./budget { Call }
+import ./support/measuring { Call }
 
 const week: List<Int> = [30, 30, 30, 30, 30, 90, 90]
 
@@ -19,31 +19,31 @@ fn expect_highest_load(pieces: [Piece<Int>], limit: Int, per: Int) {
 fn every_cut_required() {
   required = List.filled_by(100_000, i => i * 10)
   call = Call { weights: saw(1_000_000), count: 100_000, rooms: week, required }
-  expect_tens(call.split("every cut required"))
+  expect_tens(call.split_within_budget("every cut required"))
 }
 
 fn all_but_tenths_banned() {
   banned = List.filled_by(100_000, i => i).filter(place => place % 10 != 0)
   call = Call { weights: saw(100_000), count: 10_000, rooms: week, banned }
-  expect_tens(call.split("all but every tenth place banned"))
+  expect_tens(call.split_within_budget("all but every tenth place banned"))
 }
 
 fn each_item_alone() {
   call = Call { weights: saw(100_000), count: 100_000, rooms: week }
-  if call.split("each item alone").any(piece => piece.items.size != 1) {
+  if call.split_within_budget("each item alone").any(piece => piece.items.size != 1) {
     panic("an item isn't alone")
   }
 }
 
 fn nearly_all_alone(size: Size) {
   call = Call { weights: saw(size), count: size - 10, rooms: week }
-  expect_highest_load(call.split("nearly all of {size} items alone"), 29, 30)
+  expect_highest_load(call.split_within_budget("nearly all of {size} items alone"), 29, 30)
 }
 
 fn few_places_open() {
   banned = List.filled_by(1_000_000, i => i).filter(place => place % 1000 != 0)
   call = Call { weights: saw(1_000_000), count: 900, rooms: week, banned }
-  if call.split("few places open").any(piece => piece.start % 1000 != 0) {
+  if call.split_within_budget("few places open").any(piece => piece.start % 1000 != 0) {
     panic("a banned cut is made")
   }
 }
@@ -52,7 +52,11 @@ fn fewest_then_split() {
   weights = saw(300_000)
   count = balanced.fewest_pieces(weights, 1, n => n, rooms: week)
   if count != 108_619 { panic("the fewest pieces are wrong") }
-  expect_highest_load(Call { weights, count, rooms: week }.split("the fewest pieces"), 1, 1)
+  expect_highest_load(
+    Call { weights, count, rooms: week }.split_within_budget("the fewest pieces"),
+    1,
+    1,
+  )
 }
 
 fn falling_rooms(count: Size, largest: Int) -> List<Int> { List.filled_by(count, i => largest - i) }
@@ -63,7 +67,7 @@ fn rooms_in_either_order(half: Size, largest: Int) {
   var rooms = falling_rooms(count, largest), sizes = List.filled(half, 11) + List.filled(half, 10)
   for order in ["falling", "rising"] {
     call = Call { weights, count, rooms }
-    if call.split("{count} {order} rooms").map(piece => piece.weight) != sizes {
+    if call.split_within_budget("{count} {order} rooms").map(piece => piece.weight) != sizes {
       panic("the larger pieces aren't in the larger rooms")
     }
 
@@ -74,7 +78,7 @@ fn rooms_in_either_order(half: Size, largest: Int) {
 
 fn one_pair_in_many_rooms() {
   call = Call { weights: saw(25_001), count: 25_000, rooms: falling_rooms(25_000, 100_000) }
-  if call.split("one pair, in many rooms").count(piece => piece.items.size > 1) != 1 {
+  if call.split_within_budget("one pair, in many rooms").count(piece => piece.items.size > 1) != 1 {
     panic("there isn't just one pair")
   }
 }

@@ -2,6 +2,7 @@
 // An argument gives another number of items.
 import balanced
 import random
+import ./support/measuring { Call }
 
 pub type Shape = uniform | equal | one_huge | mostly_zero | widely_spread | growing | near_overflow
 
@@ -19,16 +20,8 @@ pub fn weights_of(shape: Shape, size: Size) -> List<Int> {
 }
 
 fn try_split(shape: Shape, weights: [Int], count: Int, required: [Int], banned: [Int]) {
-  began = Clock.monotonic()
-  pieces = balanced.split(weights, count, weight => weight, required, banned)
-  Console.print(
-    "{shape.name}, {count} pieces, {required.size + banned.size} demands: {Clock.monotonic() - began}"
-  )
-
-  if pieces.size != count or pieces.flat_map(piece => copy piece.items) != weights {
-    panic("the pieces don't make up the list")
-  }
-
+  label = "{shape.name}, {count} pieces, {required.size + banned.size} demands"
+  (pieces, _) = Call { weights, count, required, banned }.split(label)
   heaviest = pieces.map(piece => piece.weight).max() else panic("there are no pieces")
   lighter = balanced.fewest_pieces(
     weights,

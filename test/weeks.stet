@@ -2,6 +2,10 @@
 // for 100,000. It checks and times each.
 import balanced
 import ./large { Shape, weights_of }
+import ./support/measuring { Call, Stopwatch }
+
+// A call should take a few seconds at most. This leaves a margin for a slow machine.
+const time_limit = 20s
 
 type Week = reader | lopsided | one_tiny | vast | mixed
 
@@ -26,21 +30,9 @@ fn fewest(weights: [Int], limit: Int, rooms: [Int]) -> Size? {
   }
 }
 
-// A call should take a few seconds at most. This leaves a margin for a slow or busy machine.
-fn report_time(label: Str, began: MonotonicTime) {
-  taken = Clock.monotonic() - began
-  Console.print("{label}: {taken}")
-  if taken > 20s { panic("that took too long") }
-}
-
 fn try_split_in_rooms(label: Str, weights: [Int], rooms: [Int]) {
-  (count, began) = (365, Clock.monotonic())
-  pieces = balanced.split(weights, count, weight => weight, rooms: rooms)
-  report_time("{label}, {count} pieces", began)
-  if pieces.size != count or pieces.flat_map(piece => copy piece.items) != weights {
-    panic("the pieces don't make up the list")
-  }
-
+  count = 365
+  (pieces, _) = Call { weights, count, rooms }.split("{label}, {count} pieces", time_limit)
   limit = pieces.map(piece => piece.weight.ceil_div(piece.room)).max() else panic("no pieces")
   if not (fewest(weights, limit, rooms) is some(needed) and needed <= count) {
     panic("the fewest pieces are more than were enough")
@@ -50,7 +42,7 @@ fn try_split_in_rooms(label: Str, weights: [Int], rooms: [Int]) {
 fn try_fewest_in_rooms(label: Str, weights: [Int], rooms: [Int]) {
   heaviest = weights.max() else panic("there are no items")
   (least, most) = (rooms.min() else panic("no rooms"), rooms.max() else panic("no rooms"))
-  began = Clock.monotonic()
+  watch = Stopwatch.start()
 
   // The heaviest item just fits in the largest room, then in the smallest, and then with plenty.
   counts = [
@@ -58,7 +50,7 @@ fn try_fewest_in_rooms(label: Str, weights: [Int], rooms: [Int]) {
     heaviest.ceil_div(least),
     max(heaviest, weights.sum() / 9000),
   ].map(limit => fewest(weights, limit, rooms))
-  report_time("{label}, the fewest for 3 limits", began)
+  _ = watch.stop("{label}, the fewest for 3 limits", time_limit)
   if counts[1] is none or counts[2] is none { panic("refused, though any item fits any room") }
   if not counts.filter_map(count => count).reversed().is_sorted() {
     panic("a higher limit needs more pieces")
