@@ -3,22 +3,25 @@
 import balanced
 import random { Rng }
 import ./support/measuring { Call }
+import ./support/shapes { Shape }
 
-type Weights = saw | uniform | equal | spiky | half_zero | rising
 type Places = free | some_required | some_banned | both
 
 const heaviest = 100
+const shape_count = 6
 
-fn draw_weights(edit rng: Rng, shape: Weights, size: Size) -> List<Int> {
+// Returns the shape with that index, with a top weight of its own.
+fn draw_shape(edit rng: Rng, index: Size) -> Shape {
   top = 10 + rng.below(heaviest - 10)
-  List.filled_by(size, i => match shape {
-    :saw => 1 + i % top
-    :uniform => 1 + rng.below(top)
-    :equal => top
-    :spiky => if rng.below(50) == 0 { top } else { rng.below(top / 2) }
-    :half_zero => i % 2 * rng.below(top)
-    :rising => i * top / size
-  })
+  choices: [Shape; shape_count] = [
+    :saw(top),
+    :uniform(1, top),
+    :equal(top),
+    :spiky(top),
+    :half_zero(top),
+    :rising(top),
+  ]
+  choices[index]
 }
 
 // Returns the required places and the banned ones.
@@ -45,36 +48,34 @@ fn draw_vast_rooms(edit rng: Rng, count: Size) -> List<Int> {
 }
 
 // With as few pieces as the places allow, or as many, there's only one cutting.
-fn only_one_cutting(edit rng: Rng, shape: Weights) {
+fn only_one_cutting(edit rng: Rng, shape: Shape) {
   size = 200_000
-  weights = draw_weights(edit rng, shape, size)
+  weights = shape.draw(edit rng, size)
   (required, banned) = draw_places(edit rng, size)
   for count in [required.size + 1, size - banned.size] {
     for rooms in [draw_week(edit rng), draw_vast_rooms(edit rng, count)] {
       call = Call { weights, count, rooms, required, banned }
-      _ = call.split_within_budget(
-        "only one cutting, {shape.name}, {count} pieces, {rooms.size} rooms"
-      )
+      _ = call.split_within_budget("only one cutting, {shape}, {count} pieces, {rooms.size} rooms")
     }
   }
 }
 
 // However long the list is, and whatever the count, a cut has only a few hundred places to go.
-fn few_places_open(edit rng: Rng, shape: Weights) {
+fn few_places_open(edit rng: Rng, shape: Shape) {
   size = 500_000
-  weights = draw_weights(edit rng, shape, size)
+  weights = shape.draw(edit rng, size)
   banned = List.filled_by(size - 1, i => i + 1).filter(_ => rng.below(1000) != 0)
   (count, rooms) = (1 + rng.below(size - banned.size), draw_week(edit rng))
   _ = Call { weights, count, rooms, banned }.split_within_budget(
-    "few places open, {shape.name}, {count} pieces"
+    "few places open, {shape}, {count} pieces"
   )
 }
 
 // The fewest pieces for a limit are nearly full. Under the lowest limit that will do, heavy items
 // may fit only the larger rooms.
-fn fewest_pieces(edit rng: Rng, shape: Weights) {
+fn fewest_pieces(edit rng: Rng, shape: Shape) {
   size = 200_000
-  (weights, rooms) = (draw_weights(edit rng, shape, size), draw_week(edit rng))
+  (weights, rooms) = (shape.draw(edit rng, size), draw_week(edit rng))
   (required, banned) = draw_places(edit rng, size)
   for limit in 1..=weights.sum() {
     count = balanced.fewest_pieces(weights, limit, n => n, required, banned, rooms) catch _ {
@@ -82,7 +83,7 @@ fn fewest_pieces(edit rng: Rng, shape: Weights) {
     }
 
     call = Call { weights, count, rooms, required, banned }
-    _ = call.split_within_budget("the fewest pieces, {shape.name}, {count} pieces")
+    _ = call.split_within_budget("the fewest pieces, {shape}, {count} pieces")
     return
   }
 
@@ -90,20 +91,20 @@ fn fewest_pieces(edit rng: Rng, shape: Weights) {
 }
 
 // With nearly as many pieces as the places allow, or nearly as few, each cut stays near one place.
-fn nearly_one_cutting(edit rng: Rng, shape: Weights) {
+fn nearly_one_cutting(edit rng: Rng, shape: Shape) {
   size = 50_000
-  (weights, rooms) = (draw_weights(edit rng, shape, size), draw_week(edit rng))
+  (weights, rooms) = (shape.draw(edit rng, size), draw_week(edit rng))
   (required, banned) = draw_places(edit rng, size)
   for count in [required.size + 2 + rng.below(3), size - banned.size - 1 - rng.below(10)] {
     call = Call { weights, count, rooms, required, banned }
-    _ = call.split_within_budget("nearly one cutting, {shape.name}, {count} pieces")
+    _ = call.split_within_budget("nearly one cutting, {shape}, {count} pieces")
   }
 }
 
 // A caller names nearly every cut, and gives each piece a room of its own.
-fn few_cuts_unnamed(edit rng: Rng, shape: Weights) {
+fn few_cuts_unnamed(edit rng: Rng, shape: Shape) {
   (size, named) = (200_000, 20_000)
-  weights = draw_weights(edit rng, shape, size)
+  weights = shape.draw(edit rng, size)
   required = List.filled_by(named, i => i * 10)
   count = named + 1 + rng.below(3)
 
@@ -114,7 +115,7 @@ fn few_cuts_unnamed(edit rng: Rng, shape: Weights) {
     .filter(place => { place % 10 != 0 and (place - first_open).abs() > 500 })
 
   call = Call { weights, count, rooms: draw_vast_rooms(edit rng, count), required, banned }
-  _ = call.split_within_budget("few cuts unnamed, {shape.name}, {count} pieces")
+  _ = call.split_within_budget("few cuts unnamed, {shape}, {count} pieces")
 }
 
 // Equal jobs go to many workers, each a little faster or slower than the others.
@@ -132,12 +133,12 @@ fn rooms_in_any_order(edit rng: Rng) {
 fn main() {
   seed = if Env.args() is [given] { given.to_int() else panic("not a number") } else { 1 }
   var rng = random.new(seed)
-  for shape in Weights.all {
-    only_one_cutting(edit rng, shape)
-    nearly_one_cutting(edit rng, shape)
-    few_cuts_unnamed(edit rng, shape)
-    few_places_open(edit rng, shape)
-    fewest_pieces(edit rng, shape)
+  for index in 0..shape_count {
+    only_one_cutting(edit rng, draw_shape(edit rng, index))
+    nearly_one_cutting(edit rng, draw_shape(edit rng, index))
+    few_cuts_unnamed(edit rng, draw_shape(edit rng, index))
+    few_places_open(edit rng, draw_shape(edit rng, index))
+    fewest_pieces(edit rng, draw_shape(edit rng, index))
     rooms_in_any_order(edit rng)
   }
 }

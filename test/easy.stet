@@ -1,10 +1,10 @@
 // Splits long lists whose cuts have few places to go, and checks each answer, time and memory.
 import balanced { Piece }
 import ./support/measuring { Call }
+import ./support/shapes { Shape }
 
 const week: List<Int> = [30, 30, 30, 30, 30, 90, 90]
-
-fn saw(size: Size) -> List<Int> { List.filled_by(size, i => 1 + i % 29) }
+const saw = Shape.saw(29)
 
 fn expect_tens(pieces: [Piece<Int>]) {
   if pieces.any(piece => piece.items.size != 10) { panic("a piece doesn't have ten items") }
@@ -18,38 +18,38 @@ fn expect_highest_load(pieces: [Piece<Int>], limit: Int, per: Int) {
 
 fn every_cut_required() {
   required = List.filled_by(100_000, i => i * 10)
-  call = Call { weights: saw(1_000_000), count: 100_000, rooms: week, required }
+  call = Call { weights: saw.weights(1_000_000), count: 100_000, rooms: week, required }
   expect_tens(call.split_within_budget("every cut required"))
 }
 
 fn all_but_tenths_banned() {
   banned = List.filled_by(100_000, i => i).filter(place => place % 10 != 0)
-  call = Call { weights: saw(100_000), count: 10_000, rooms: week, banned }
+  call = Call { weights: saw.weights(100_000), count: 10_000, rooms: week, banned }
   expect_tens(call.split_within_budget("all but every tenth place banned"))
 }
 
 fn each_item_alone() {
-  call = Call { weights: saw(100_000), count: 100_000, rooms: week }
+  call = Call { weights: saw.weights(100_000), count: 100_000, rooms: week }
   if call.split_within_budget("each item alone").any(piece => piece.items.size != 1) {
     panic("an item isn't alone")
   }
 }
 
 fn nearly_all_alone(size: Size) {
-  call = Call { weights: saw(size), count: size - 10, rooms: week }
+  call = Call { weights: saw.weights(size), count: size - 10, rooms: week }
   expect_highest_load(call.split_within_budget("nearly all of {size} items alone"), 29, 30)
 }
 
 fn few_places_open() {
   banned = List.filled_by(1_000_000, i => i).filter(place => place % 1000 != 0)
-  call = Call { weights: saw(1_000_000), count: 900, rooms: week, banned }
+  call = Call { weights: saw.weights(1_000_000), count: 900, rooms: week, banned }
   if call.split_within_budget("few places open").any(piece => piece.start % 1000 != 0) {
     panic("a banned cut is made")
   }
 }
 
 fn fewest_then_split() {
-  weights = saw(300_000)
+  weights = saw.weights(300_000)
   count = balanced.fewest_pieces(weights, 1, n => n, rooms: week)
   if count != 108_619 { panic("the fewest pieces are wrong") }
   expect_highest_load(
@@ -77,7 +77,7 @@ fn rooms_in_either_order(half: Size, largest: Int) {
 }
 
 fn one_pair_in_many_rooms() {
-  call = Call { weights: saw(25_001), count: 25_000, rooms: falling_rooms(25_000, 100_000) }
+  call = Call { weights: saw.weights(25_001), count: 25_000, rooms: falling_rooms(25_000, 100_000) }
   if call.split_within_budget("one pair, in many rooms").count(piece => piece.items.size > 1) != 1 {
     panic("there isn't just one pair")
   }

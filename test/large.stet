@@ -1,26 +1,11 @@
 // Splits a million items of several shapes into few and many pieces, and checks and times each.
 // An argument gives another number of items.
 import balanced
-import random
 import ./support/measuring { Call }
-
-pub type Shape = uniform | equal | one_huge | mostly_zero | widely_spread | growing | near_overflow
-
-pub fn weights_of(shape: Shape, size: Size) -> List<Int> {
-  var rng = random.new(1)
-  List.filled_by(size, i => match shape {
-    :uniform => rng.below(1000)
-    :equal => 7
-    :one_huge => if i == size / 3 { 1 << 50 } else { rng.below(1000) }
-    :mostly_zero => if rng.below(100) == 0 { rng.below(1000) } else { 0 }
-    :widely_spread => 1 << rng.below(36)
-    :growing => i
-    :near_overflow => Int.max_value() / size - rng.below(1000)
-  })
-}
+import ./support/shapes { Shape, varied_shapes }
 
 fn try_split(shape: Shape, weights: [Int], count: Int, required: [Int], banned: [Int]) {
-  label = "{shape.name}, {count} pieces, {required.size + banned.size} demands"
+  label = "{shape}, {count} pieces, {required.size + banned.size} demands"
   (pieces, _) = Call { weights, count, required, banned }.split(label)
   heaviest = pieces.map(piece => piece.weight).max() else panic("there are no pieces")
   lighter = balanced.fewest_pieces(
@@ -59,8 +44,8 @@ fn main() {
 
   required = List.filled_by(size / 1000, i => i * 1000)
   banned = List.filled_by(size / 10, i => i * 10 + 3)
-  for shape in Shape.all {
-    weights = weights_of(shape, size)
+  for shape in varied_shapes(size) {
+    weights = shape.weights(size)
     for count in [30, size / 300, size / 3] { try_split(shape, weights, count, [], []) }
     try_split(shape, weights, size / 70, required, banned)
   }

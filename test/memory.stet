@@ -1,10 +1,12 @@
 // Splits lists whose cuts can fall nearly anywhere, and checks the memory against README.md's
 // figure.
 import ./support/measuring { Call, peak_megabytes }
+import ./support/shapes { Shape }
 
 // The last item is so heavy that the other pieces may hold any of the rest. Each room is different.
 fn try_split(size: Size, count: Int, rooms: [Int]) {
-  weights = List.filled_by(size, i => if i == size - 1 { 1_000_000_000 } else { 1 + i % 29 })
+  var weights = Shape.saw(29).weights(size)
+  weights[size - 1] = 1_000_000_000
   _ = Call { weights, count, rooms }.split("{size} items in {count} pieces")
 
   (own, places, widest) = (8 * size, size * (count - 1), size)

@@ -1,8 +1,8 @@
 // With several weeks of rooms, splits 10,000 items into 365 pieces, and counts the fewest pieces
 // for 100,000. It checks and times each.
 import balanced
-import ./large { Shape, weights_of }
 import ./support/measuring { Call, Stopwatch }
+import ./support/shapes { varied_shapes }
 
 // A call should take a few seconds at most. This leaves a margin for a slow machine.
 const time_limit = 20s
@@ -58,11 +58,14 @@ fn try_fewest_in_rooms(label: Str, weights: [Int], rooms: [Int]) {
 }
 
 fn main() {
-  for shape in Shape.all {
-    for week in Week.all {
-      label = "{shape.name}, {week.name} week"
-      try_split_in_rooms(label, weights_of(shape, 10_000), rooms_of(week))
-      try_fewest_in_rooms(label, weights_of(shape, 100_000), rooms_of(week))
+  (short, long) = (10_000, 100_000)
+  for week in Week.all {
+    for shape in varied_shapes(short) {
+      try_split_in_rooms("{shape}, {week} week", shape.weights(short), rooms_of(week))
+    }
+
+    for shape in varied_shapes(long) {
+      try_fewest_in_rooms("{shape}, {week} week", shape.weights(long), rooms_of(week))
     }
   }
 }

@@ -1,23 +1,17 @@
 // Splits a million items with `weightless_with_previous` off and on, and checks and times both.
 import ./support/measuring { Call }
-
-type Weightless = no_items | every_other | most | all_but_ends | all_items
+import ./support/shapes { Shape }
 
 const size = 1_000_000
 
-fn weights_of(weightless: Weightless) -> List<Int> {
-  List.filled_by(size, i => {
-    has_weight = match weightless {
-      :no_items => true
-      :every_other => i % 2 == 0
-      :most => i % 10_000 == 0
-      :all_but_ends => i == 0 or i == size - 1
-      :all_items => false
-    }
-
-    if has_weight { 1 + i % 37 } else { 0 }
-  })
-}
+// No items are weightless, then every other one, most, all but the ends, and all.
+const ever_more_weightless: List<Shape> = [
+  :saw(37),
+  :sparse_saw(37, 2),
+  :sparse_saw(37, 10_000),
+  :sparse_saw(37, size - 1),
+  :equal(0),
+]
 
 fn try_both(name: Str, call: Call) {
   label = "{name}, {call.count} pieces"
@@ -40,8 +34,8 @@ fn main() {
   required = List.filled_by(100, i => i * 1000)
   banned = List.filled_by(size / 2, i => size / 2 + i)
   rooms = [1, 3]
-  for weightless in Weightless.all {
-    (label, weights) = ("{weightless.name} weightless", weights_of(weightless))
+  for shape in ever_more_weightless {
+    (label, weights) = ("{shape}", shape.weights(size))
     for count in [30, size / 3] { try_both(label, Call { weights, count }) }
     try_both("{label}, with demands", Call { weights, count: size / 4, required, banned })
     try_both("{label}, with rooms", Call { weights, count: 3, rooms })
