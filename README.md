@@ -217,9 +217,9 @@ for `split` hold with `weightless_with_previous` on or off.
 - The wording of the messages.
 - That with unequal rooms and the option off, a tie goes to the cutting whose cuts are all earliest.
 - The speed, which the scripts in test/ print. The only limits are loose ones: 20 seconds for a call
-  in test/weeks.stet, and with the option on, 5 seconds more than three times as long as with it off.
+  in test/quick_with_varied_rooms.stet, and with the option on, 5 seconds more than three times as long as with it off.
 - That lists whose cuts have few places to go take under 5 seconds and 200 MB with unequal rooms.
-  test/easy.stet has fixed cases, and test/drawn.stet draws others of each kind.
+  test/quick_with_tight_cuts.stet has fixed cases, and test/quick_with_random_tight_cuts.stet draws others of each kind.
 - The figures for memory, on two lists in test/memory.stet.
 
 The tests also compare `split` with every cutting of up to 9 items, and with a textbook table for up

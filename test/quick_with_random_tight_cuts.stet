@@ -1,5 +1,5 @@
-// Draws long lists of each kind that should be easy with unequal rooms, and checks that splitting
-// them stays within the budget. An argument gives another seed.
+// Draws long lists whose cuts have few places to go, and checks that splitting them with unequal
+// rooms stays within the budget. An argument gives another seed.
 import balanced
 import random { Rng }
 import ./support/measuring { Call }
