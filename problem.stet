@@ -10,8 +10,10 @@ pub type Problem =
   | negative_weight(index: Size, weight: Int)
   // The weights up to and including this item add up to more than an Int holds.
   | total_too_large(index: Size)
+  // The place is below 0, or above the number of items.
   | place_outside_list(place: Int)
   | required_and_banned(place: Size)
+  // This is the first room that's below 1.
   | room_below_one(index: Size, room: Int)
   // Pieces that keep the limit get as far as `start`, and no further. No cut is allowed within
   // items[start..end], and though some room would hold them, they never fall in it.

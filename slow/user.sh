@@ -13,6 +13,17 @@ stet add "$package" books/balanced > ../added 2>&1 || { cat ../added; exit 1; }
 if grep -E 'unproved|may not terminate' ../added; then exit 1; fi
 
 rm -f src/*.tests
+
+# The README's examples run as shown.
+readme_block() {
+  awk -v fence="\`\`\`$1" -v wanted="$2" '/^```/ { on = $0 == fence && ++n == wanted; next } on' \
+    "$package/README.md"
+}
+for example in $(seq "$(grep -c '^```stet' "$package/README.md")"); do
+  readme_block stet "$example" > src/main.stet
+  test "$(stet run src/main.stet)" = "$(readme_block text "$example")"
+done
+
 cat > src/main.stet <<'END'
 must only panic explicitly
 

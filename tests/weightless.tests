@@ -27,6 +27,11 @@ test "with the option off or not given, a weightless item opens the next piece" 
   expect split(pages, 3, n => n, weightless_with_previous: false) == pieces
 }
 
+test "the README's example differs only in where its second weightless item goes" {
+  expect cut([12, 0, 9, 0, 21, 0], 2) == [[12, 0, 9], [0, 21, 0]]
+  expect cut_late([12, 0, 9, 0, 21, 0], 2) == [[12, 0, 9, 0], [21, 0]]
+}
+
 test "several in a row go together, and those at the very start stay in the first piece" {
   expect cut_late([7, 0, 0, 7, 0, 0, 0, 7], 3) == [[7, 0, 0], [7, 0, 0, 0], [7]]
   expect cut_late([0, 0, 5, 0, 5], 2) == [[0, 0, 5, 0], [5]]
