@@ -31,7 +31,6 @@ pub fn latest_cutting(track: Track, limits: [Int], ceilings: [Int]) -> List<Int>
 
   var bounds = copy ceilings, direction = Direction.forward, depth = 1
   while depth < limits.size {
-    invariant depth >= 1
     decreases limits.size - depth
 
     match sweep(track, limits, edit bounds, direction, depth) {
@@ -67,6 +66,7 @@ fn sweep(
   var progress = Progress {}
   proof sum_is_within(bounds, track.ruler.end())
   for step in 0..most_steps(limits.size, track.ruler.end()) {
+    // No cutting that keeps the limits has a later bound than these.
     invariant are_ceilings(track.ruler, limits, bounds)
     invariant 0 <= progress.done <= progress.furthest <= limits.size
     invariant if progress.has_left_spoiled {
@@ -139,7 +139,6 @@ fn mend(track: Track, limits: [Int], edit bounds: List<Int>, piece: Int) -> Bool
     every other: List<Int> { not keeps_limits(track.ruler, limits, other) }
   }
 
-  proof piece_is_under_ceilings(track.ruler, limits, bounds, piece)
   (start, end) =
     latest_piece(track, limits[piece], bounds[piece], bounds[piece + 1]) else return false
 

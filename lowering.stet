@@ -33,6 +33,7 @@ pub fn lowest_load(track: Track, rooms: [Room]) -> Fit {
   var shuffled = copy rooms, rng = random.new(0)
   rng.shuffle(edit shuffled)
   for at, room in shuffled {
+    // None of the rooms so far can give a lower load.
     invariant every i in 0..at { is_settled(track.ruler, rooms, best.load, shuffled[i]) }
 
     // The weights in low + 1..=high are still open.

@@ -22,7 +22,6 @@ pub fn pack(ruler: Ruler, limit: Int) -> List<Int> fails Problem {
   var latest: Size = 0  // and this is the latest place that may be cut.
   for place in 1..ruler.marks.size {
     invariant ruler.is_cutting_to(start, bounds, limit) and is_greedy(ruler, bounds, limit)
-    invariant if limit == ruler.total() { are_required(ruler, bounds) }
     invariant start <= latest < place and ruler.marks[latest] != :banned
     invariant every between in latest + 1..place { ruler.marks[between] == :banned }
     invariant start == latest

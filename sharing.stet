@@ -72,7 +72,11 @@ fn next_row(ruler: Ruler, before: Row, limit: Int, rate: Integer, first: Int, la
   var queue = Queue.new(rate), choices = List<Choice?>()
   for place in min(before.first, first)..last + 1 {
     invariant queue.rate.value() == rate.value() and choices.size == max(0, place - first)
+
+    // The places so far have their cheapest choices.
     invariant step.are_best(ruler, first, choices)
+
+    // The queue has the cheapest start so far for any place to come.
     invariant step.is_queue(ruler, queue.bids.items(), place, place)
 
     total = ruler.totals[place]

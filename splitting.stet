@@ -47,7 +47,11 @@ pub fn extremes_for(ruler: Ruler, count: Int) -> Extremes fails Problem {
   (least, most) = (coarsest.size - 1, finest.size - 1)
   if count < least { fail :too_few_pieces(count, least) }
   if count > most { fail :too_many_pieces(count, most) }
+
+  // Any other cutting has more pieces than the coarsest,
   proof extreme_is_unrivaled(ruler, coarsest)
+
+  // and fewer than the finest.
   proof extreme_is_unrivaled(ruler, finest)
   proof counts_between_are_possible(ruler, coarsest, finest, count)
   Extremes { coarsest, finest }

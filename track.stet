@@ -38,8 +38,9 @@ pub fn Track.latest_end(self, start: Int, last: Int, limit: Int) -> Int {
 
   var low = start + 1, high = last
   while high - low > 1 {
-    // The items join as far as `low`, but not as far as `high`.
     invariant start < low < high <= last
+
+    // The items join as far as `low`, but not as far as `high`.
     invariant is_joinable(@ruler, start, low, limit) and not is_joinable(@ruler, start, high, limit)
     decreases high - low
 

@@ -36,13 +36,11 @@ proof fn promises_are_kept<T>(
     is_each_cut_late(pieces, weights, required, banned)
   }
 
-  rooms_agree(checked_rooms, rooms, count)
   pieces_agree(ruler, bounds, pieces, weights, required, banned)
   pieces_are_lowest(ruler, given, bounds, pieces, weights, required, banned, rooms)
   pieces_are_evenest(ruler, checked_rooms, bounds, pieces, weights, required, banned, rooms)
   latest_pieces_are_late(ruler, bounds, pieces, weights, required, banned)
   if every room in rooms { room == rooms[0] } {
-    equal_rooms_agree(checked_rooms, rooms, count)
     pieces_are_best_by_weight(ruler, bounds, pieces, weights, required, banned)
     pieces_are_fair(ruler, bounds, pieces, weights, required, banned)
   }
@@ -201,7 +199,6 @@ proof fn pieces_are_fair<T>(
       }
     }
   } by {
-    prove ruler.is_piece(bounds[i - 1], bounds[i], ruler.total())
     cut_should_stay(ruler, bounds, i, place)
     ruler_weighs(ruler, weights, required, banned, bounds[i - 1], place)
   }
@@ -231,7 +228,6 @@ proof fn cut_should_stay(ruler: Ruler, bounds: [Int], i: Int, place: Int) {
   if heavier_side(ruler, start, place, end) < heavier_side(ruler, start, bounds[i], end) {
     moved = bounds.with_item_at(i, place)
     top = heaviest_to(ruler, bounds, bounds.size - 1)
-    prove ruler.is_cutting(moved, piece_weight(ruler, bounds, top))
     none_is_evener(ruler, bounds, moved, top)
     fairer_cut_is_evener(ruler, bounds, i, place)
   }

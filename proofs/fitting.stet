@@ -1,16 +1,5 @@
 part of fitting
 
-proof fn piece_is_under_ceilings(ruler: Ruler, limits: [Int], ceilings: [Int], i: Int) {
-  require are_ceilings(ruler, limits, ceilings), 0 <= i < limits.size
-  claim every other: List<Int> {
-    if keeps_limits(ruler, limits, other) {
-      other[i] <= ceilings[i]
-        and other[i + 1] <= ceilings[i + 1]
-        and ruler.is_piece(other[i], other[i + 1], limits[i])
-    }
-  }
-}
-
 // The first `done` pieces that a sweep comes to all keep their limits.
 spec fn are_mended(
   ruler: Ruler,

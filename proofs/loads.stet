@@ -31,24 +31,6 @@ proof fn loads_agree(
   claim keeps(ruler, given, bounds, limit, per)
 }
 
-// This is apart from `pieces_are_lowest` so that it isn't proved anew for each type of item.
-proof fn piece_keeps_load(
-  ruler: Ruler,
-  given: [Room],
-  bounds: [Int],
-  other: [Int],
-  limit: Int,
-  per: Int,
-  i: Int,
-) {
-  require is_lowest_in(ruler, given, bounds), 0 <= i < given.size
-  require per >= 1, keeps(ruler, given, other, limit, per)
-  require other.size <= Size.max_items(),
-    Int.min_value() <= limit <= Int.max_value(),
-    per <= Int.max_value()
-  claim is_at_most(piece_weight(ruler, bounds, i + 1), given[i], limit, per)
-}
-
 proof fn pieces_are_lowest<T>(
   ruler: Ruler,
   given: [Room],
@@ -79,7 +61,6 @@ proof fn pieces_are_lowest<T>(
     loads_agree(ruler, given, other, weights, required, banned, rooms, limit, per)
     prove every i, piece in pieces { is_at_most(piece.weight, piece.room, limit, per) } by {
       prove piece.weight == piece_weight(ruler, bounds, i + 1) and piece.room == given[i]
-      piece_keeps_load(ruler, given, bounds, other, limit, per, i)
     }
   }
 }
@@ -180,9 +161,4 @@ proof fn pieces_are_evenest<T>(
     scaled_sums_agree(ruler, given, other, weights, required, banned, rooms, scale, count)
     pieces_have_scaled_sum(ruler, given, bounds, pieces, scale, count)
   }
-}
-
-proof fn equal_rooms_agree(checked_rooms: Rooms, rooms: [Int], count: Int) {
-  require checked_rooms.describes(rooms), Int.min_value() <= count <= Int.max_value()
-  claim if every room in rooms { room == rooms[0] } { checked_rooms.are_equal_for(count) }
 }

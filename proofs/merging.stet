@@ -44,12 +44,6 @@ proof fn merged_piece_agrees(ruler: Ruler, places: [Int], merged: Ruler, start: 
   prove every high in 0..places.size {
     every low in 0..high { places[low] < places[high] }
   }
-
-  if merged.is_piece(start, end, merged.total()) {
-    prove every place in places[start] + 1..places[end] { ruler.marks[place] != :required } by {
-      if ruler.marks[place] == :required { prove start < index_of(ruler, places, place, end) < end }
-    }
-  }
 }
 
 proof fn merged_cutting_agrees(

@@ -85,7 +85,6 @@ pub proof fn counts_between_are_possible(ruler: Ruler, few: [Int], many: [Int], 
   if lacking > 0 {
     at = changeover(ruler, ruler.total(), few, many, lacking, 1)
     tails_can_swap(ruler, ruler.total(), few, many, lacking, at)
-    prove ruler.is_cutting(many[..at + lacking] + few[at..], ruler.total())
   }
 }
 
